@@ -1,0 +1,20 @@
+# Notes
+
+## Open questions about the spec
+SPEC.md is a short brief. These are the answers that the program goes by until the owner gives others.
+
+- **What does a bump do?** A wall or a ceiling stops the hero along that axis, and the jump goes on, as in most platform games. Throwing such jumps away would call places unreachable that players can reach.
+- **Can the hero steer in the air?** No. A jump style is one running speed, one direction and one strength, held until the landing. Running off an edge is a style too, with strength 0.
+- **Does a speed need a run-up?** No. The hero can walk to any position of a ledge, and take off from it in any style.
+- **What makes a jump forgiving?** The number of takeoff positions in one unbroken interval. Two intervals with a miss between them are two jumps, since a player can only aim at one.
+- **Where does a route lead?** From the start to each prize, and to each ledge. A level's exit is given as a prize. No route tries to collect several prizes.
+- **Back to where?** A place has no way back if the hero can get there from the start, and can't return to the start.
+- **Does a prize count if the hero dies for it?** No. It's reported apart from those that can't be touched at all.
+
+## Rules that must always hold
+1. A listed jump lands where it says, from every one of its takeoff positions, when I replay it frame by frame.
+2. The hero never passes through a wall, a ceiling or a floor, however thin it is and however fast the hero goes.
+3. A takeoff interval is exact: one unit outside it the jump misses, and no working takeoff is left out.
+4. A ledge or a prize is called unreachable, or a place is said to have no way back, only if no chain of jumps does it.
+5. Whenever I'm told that something can't be reached, I'm told which jump styles were considered.
+6. No route has a hardest jump that's more forgiving than the one on the route that I'm shown.
