@@ -1,0 +1,18 @@
+data Shape { x: i8, y: i8, width: u8, height: u8 }
+
+fn Shape.area(self) -> Area {
+  Area { left: @x, right: Int(@x) + @width, bottom: @y, top: Int(@y) + @height }
+}
+
+test "finds each overlapping area once" (shapes: List<Shape>, shape: Shape) {
+  areas = shapes.map(each_shape => each_shape.area())
+  query = shape.area()
+  expected = List.filled_by(areas.size, id => id).filter(id => areas[id].overlaps(query))
+  expect Index(areas).overlapping(query).sorted().map(id => Int(id)) == expected
+}
+
+test "finds a few tiles among many" {
+  tiles = Index(List.filled_by(10_000, id => Area.at(id % 100, id / 100)))
+  expect tiles.overlapping(Area.between(8, 51, 7, 50)).sorted() == [5007, 5008, 5107, 5108]
+  expect tiles.overlapping(Area.at(100, 0)) == []
+}
