@@ -1,5 +1,5 @@
 // A rectangle of whole-number positions. All four of its edges belong to it.
-pub data Area { left: Int, right: Int, bottom: Int, top: Int }
+pub data Area { left: Int, right: Int, bottom: Int, top: Int } where left <= right, bottom <= top
 
 // The smallest area that holds both (x, y) and (other_x, other_y).
 pub fn Area.between(x: Int, y: Int, other_x: Int, other_y: Int) -> Area {

@@ -1,0 +1,24 @@
+import ./level { Hero, Level }
+import ./samples { level_of, prize, solid }
+
+test "a frame moves sideways, then up, and then gravity pulls" {
+  open = World(level_of([]))
+  expect advance(open, Body { x: 0, y: 0, rise: 3 }, -2) == Body { x: -2, y: 3, rise: 2 }
+
+  // The wall is in the way at the old height, though it wouldn't be at the new one.
+  walled = World(level_of([solid(2, 0, 1, 1)]))
+  expect advance(walled, Body { x: 0, y: 0, rise: 3 }, 5) == Body { x: 1, y: 3, rise: 2 }
+}
+
+test "the thinnest solids stop the fastest hero" {
+  room = [solid(-9, -9, 1, 19), solid(9, -9, 1, 19), solid(-9, -9, 19, 1), solid(-9, 9, 19, 1)]
+  world = World(Level { ..level_of(room), hero: Hero { width: 2, height: 3 } })
+  fast = 1_000_000_000
+  expect advance(world, Body { x: 0, y: 0, rise: fast }, fast) == Body { x: 7, y: 6, rise: -1 }
+  expect advance(world, Body { x: 0, y: 0, rise: -fast }, -fast) == Body { x: -8, y: -8, rise: -1 }
+}
+
+test "a prize is touched on the way, and not across the corner" {
+  world = World(level_of([], [prize("along", 2, 0), prize("up", 4, 2), prize("across", 2, 2)]))
+  expect prizes_touched(world, Body { x: 0, y: 0, rise: 4 }, Body { x: 4, y: 4, rise: 3 }) == [0, 1]
+}
