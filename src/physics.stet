@@ -14,6 +14,10 @@ pub fn is_blocked(world: World, x: Int, y: Int) -> Bool {
   not world.walls.overlapping(Area.at(x, y)).is_empty()
 }
 
+pub fn can_stand(world: World, x: Int, y: Int) -> Bool {
+  not is_blocked(world, x, y) and is_blocked(world, x, y - 1)
+}
+
 pub fn advance(world: World, body: Body, run: Int) -> Body {
   proved require not rules.is_blocked(world.walls.areas, body.x, body.y)
   claim result.state() == rules.next_state(world, run, body.state())

@@ -1,5 +1,6 @@
 // The rules of motion, one unit at a time. Nothing here runs: the code is proved to agree with it.
 import ./area { Area }
+import ./style { Style }
 import ./world { World }
 
 // Where the hero is, and how far it will try to rise in the next frame.
@@ -61,4 +62,28 @@ pub spec fn frame_touches(prize: Area, from: State, to: State) -> Bool {
 
 spec fn spans(from: Int, to: Int, low: Int, high: Int) -> Bool {
   min(from, to) <= high and low <= max(from, to)
+}
+
+pub spec fn is_standing(world: World, state: State) -> Bool {
+  is_blocked(world.walls.areas, state.x, state.y - 1)
+}
+
+// The state after some frames of a flight that takes off from (x, y).
+pub spec fn state_after(world: World, style: Style, x: Int, y: Int, frames: Int) -> State {
+  if frames <= 0 { return State { x, y, rise: style.strength } }
+  next_state(world, style.run, state_after(world, style, x, y, frames - 1))
+}
+
+// Whether the hero has neither landed nor fallen out of the level in a flight's first frames.
+pub spec fn is_airborne(world: World, style: Style, x: Int, y: Int, frames: Int) -> Bool {
+  if frames <= 0 { return true }
+  state = state_after(world, style, x, y, frames)
+  is_airborne(world, style, x, y, frames - 1)
+    and not is_standing(world, state)
+    and state.y >= world.lowest
+}
+
+// Whether a flight ends in exactly this frame.
+pub spec fn lasts(world: World, style: Style, x: Int, y: Int, frames: Int) -> Bool {
+  is_airborne(world, style, x, y, frames - 1) and not is_airborne(world, style, x, y, frames)
 }

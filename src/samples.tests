@@ -1,4 +1,5 @@
 // Levels for the tests.
+import random
 import ./level { Hero, Level, Point, Prize, Solid }
 
 pub fn solid(x: Int, y: Int, width: Int, height: Int) -> Solid {
@@ -17,5 +18,33 @@ pub fn level_of(solids: [Solid], prizes: [Prize] = []) -> Level {
     start: Point { x: 0, y: 0 },
     solids,
     prizes,
+  }
+}
+
+// A small, crowded level that fits in x -30..30 and y -15..25, with a floor under its start.
+pub fn random_level(seed: u64) -> Level {
+  var rng = random.new(seed)
+  hero = Hero { width: 1 + rng.below(3), height: 1 + rng.below(3) }
+  var solids: List<Solid> = [solid(-rng.below(4), -1, 4 + rng.below(6), 1)]
+  for _ in 0..rng.below(16) {
+    (long, short) = (1 + rng.below(10), 1 + rng.below(2))
+    (width, height) = if rng.below(3) == 0 { (short, long) } else { (long, short) }
+    (x, y) = (rng.below(40) - 22, rng.below(22) - 10)
+    covers_start = x < hero.width and 0 < x + width and y < hero.height and 0 < y + height
+    if not covers_start { solids.push(solid(x, y, width, height)) }
+  }
+
+  var prizes = List<Prize>()
+  for number in 0..rng.below(5) {
+    spot = prize("p{number}", rng.below(50) - 25, rng.below(34) - 14)
+    prizes.push(Prize { ..spot, width: 1 + rng.below(3), height: 1 + rng.below(3) })
+  }
+
+  Level {
+    ..level_of(solids, prizes),
+    hero,
+    gravity: 1 + rng.below(2),
+    run_speeds: [rng.below(3), 1 + rng.below(5)],
+    jump_strengths: [1 + rng.below(4), 1 + rng.below(6)],
   }
 }
