@@ -9,11 +9,14 @@ pub type Coordinate = Int where -max_number <= it <= max_number
 pub type Positive = Int where 1 <= it <= max_number
 pub type Speed = Int where 0 <= it <= max_number
 
+// Anywhere that a hero could stand, which may be past the last Coordinate, on a large solid.
+pub type Position = Int where -2 * max_number <= it <= 2 * max_number
+
 // Names are printed in reports, where a line break or an escape code could forge a line.
 pub type Name = Text where is_printable(it), "must be printable text, and not blank"
 
 pub data Hero { width: Positive, height: Positive }
-pub data Point { x: Coordinate, y: Coordinate }
+pub data Point { x: Position, y: Position }
 pub data Solid { name: Name?, x: Coordinate, y: Coordinate, width: Positive, height: Positive }
 pub data Prize { name: Name, x: Coordinate, y: Coordinate, width: Positive, height: Positive }
 

@@ -1,0 +1,42 @@
+// These tests run the real main on a simulated machine.
+import server/scenarios { CommandResult, run_command }
+
+const cave: [u8] = embed "../examples/cave.json"
+
+fn with_cave(scene: fn()) {
+  files: [(Str, [u8])] = [("cave.json", cave)]
+  scenarios.run(main, autostart: false, files: files, scene)
+}
+
+fn printed(text: Str, exit_code: u8 = 0) -> CommandResult {
+  CommandResult { exit_code, stdout: "{text}\n" }
+}
+
+fn refused(why: Str) -> CommandResult { CommandResult { exit_code: 2, stderr: "jumps: {why}\n" } }
+
+test "replay prints each frame, and a prize when it's first touched" with scenarios {
+  with_cave(() => {
+    expect run_command("replay cave.json --x 204 --y -70 --run -3 --jump 2") == printed("""
+      frame 0: x 204, y -70
+      frame 1: x 201, y -68
+      frame 2: x 198, y -67, touches door
+      frame 3: x 195, y -67
+      frame 4: x 192, y -68
+      frame 5: x 189, y -70
+      The hero lands.
+      """)
+    expect run_command("replay - --x 247 --y -70 --run 3 --jump 0", input: cave).stdout
+      .ends_with("frame 8: x 271, y -98\nThe hero falls out of the level.\n")
+  })
+}
+
+test "bad input is refused" with scenarios {
+  with_cave(() => {
+    takeoff = "--x 10 --y 1 --run 0 --jump 1"
+    expect run_command("replay cave.json {takeoff}") == refused("the hero can't stand at x 10, y 1")
+    expect run_command("replay none {takeoff}") == refused("none: no such file or folder")
+    expect run_command("replay - {takeoff}", input: `{"gravity": 0}`)
+      == refused(`-: "gravity": must be 1 to 1000000000`)
+    expect run_command("replay cave.json").exit_code == 2
+  })
+}
