@@ -87,3 +87,11 @@ pub spec fn is_airborne(world: World, style: Style, x: Int, y: Int, frames: Int)
 pub spec fn lasts(world: World, style: Style, x: Int, y: Int, frames: Int) -> Bool {
   is_airborne(world, style, x, y, frames - 1) and not is_airborne(world, style, x, y, frames)
 }
+
+// Whether the hero touches a prize in a flight's first frames.
+pub spec fn touches(world: World, style: Style, x: Int, y: Int, frames: Int, prize: Area) -> Bool {
+  if frames <= 0 { return false }
+  from = state_after(world, style, x, y, frames - 1)
+  to = state_after(world, style, x, y, frames)
+  touches(world, style, x, y, frames - 1, prize) or frame_touches(prize, from, to)
+}

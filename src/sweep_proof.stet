@@ -1,0 +1,90 @@
+// Why the flights of a bundle are copies of each other.
+part of sweep
+
+spec fn shifted(state: State, by_x: Int) -> State { State { ..state, x: state.x + by_x } }
+
+spec fn has_edge(area: Area, from: Int, to: Int) -> Bool {
+  from < area.left <= to or from <= area.right < to
+}
+
+// Whether an area is out of the next frame's way, or has no edge between the copies.
+spec fn treats_alike(area: Area, state: State, run: Int, slack: Int) -> Bool {
+  area.top < min(state.y, state.y + state.rise) - 1
+    or area.bottom > max(state.y, state.y + state.rise)
+    or not (has_edge(area, state.x, state.x + slack)
+      or has_edge(area, state.x + run, state.x + run + slack))
+}
+
+// Whether the copy that's `offset` to the right makes the same move in the next frame.
+spec fn moves_alike(world: World, run: Int, state: State, offset: Int) -> Bool {
+  next = rules.next_state(world, run, state)
+  other = shifted(state, offset)
+  other_next = shifted(next, if next.x == state.x + run { offset } else { 0 })
+  rules.next_state(world, run, other) == other_next
+    and rules.is_standing(world, other_next) == rules.is_standing(world, next)
+    and every prize in world.prizes.areas {
+      rules.frame_touches(prize, other, other_next) == rules.frame_touches(prize, state, next)
+    }
+}
+
+proof fn copies_move_alike(world: World, run: Int, state: State, slack: Int, offset: Int) {
+  require 0 <= offset <= slack and not rules.is_blocked(world.walls.areas, state.x, state.y)
+  require every wall in world.walls.areas { treats_alike(wall, state, run, slack) }
+  require every prize in world.prizes.areas { treats_alike(prize, state, run, slack) }
+  claim moves_alike(world, run, state, offset)
+
+  walls = world.walls.areas
+  x = rules.slide(walls, state.x, state.y, run)
+  slides_alike(walls, state.x, state.y, run, offset)
+  if x == state.x + run { climbs_alike(walls, x, state.y, state.rise, offset) }
+}
+
+proof fn slides_alike(walls: [Area], x: Int, y: Int, run: Int, offset: Int) {
+  require offset >= 0 and not rules.is_blocked(walls, x, y)
+  require every wall in walls {
+    if wall.bottom <= y <= wall.top {
+      not has_edge(wall, x, x + offset) and not has_edge(wall, x + run, x + run + offset)
+    }
+  }
+
+  spec stop = rules.slide(walls, x, y, run)
+  claim rules.slide(walls, x + offset, y, run) == if stop == x + run { stop + offset } else { stop }
+
+  other = rules.slide(walls, x + offset, y, run)
+  prove every wall in walls {
+    if wall.bottom <= y <= wall.top { wall.right < min(x, stop) or max(x, stop) < wall.left }
+  } by {
+    is_clear_of(walls, y, min(x, stop), max(x, stop), wall)
+  }
+
+  prove every wall in walls {
+    if wall.bottom <= y <= wall.top {
+      wall.right < min(x + offset, other) or max(x + offset, other) < wall.left
+    }
+  } by {
+    is_clear_of(walls, y, min(x + offset, other), max(x + offset, other), wall)
+  }
+}
+
+proof fn is_clear_of(walls: [Area], y: Int, from: Int, to: Int, wall: Area) {
+  require from <= to and walls.has(wall)
+  require every x in from..=to { not rules.is_blocked(walls, x, y) }
+  claim if wall.bottom <= y <= wall.top { wall.right < from or to < wall.left }
+
+  prove if wall.left <= to { not rules.is_blocked(walls, max(from, wall.left), y) }
+}
+
+proof fn climbs_alike(walls: [Area], x: Int, y: Int, rise: Int, offset: Int) {
+  decreases max(rise, -rise)
+  require offset >= 0
+  require every wall in walls {
+    wall.top < min(y, y + rise)
+      or wall.bottom > max(y, y + rise)
+      or not has_edge(wall, x, x + offset)
+  }
+
+  claim rules.climb(walls, x + offset, y, rise) == rules.climb(walls, x, y, rise)
+
+  if rise > 0 { climbs_alike(walls, x, y + 1, rise - 1, offset) }
+  if rise < 0 { climbs_alike(walls, x, y - 1, rise + 1, offset) }
+}
