@@ -33,6 +33,7 @@ pub spec fn Bundle.describes(self, world: World, style: Style, x: Int, y: Int) -
     } else {
       true
     })
+    and (every id in @prizes { id < world.prizes.areas.size })
     and every id, prize in world.prizes.areas {
       @prizes.has(id) == rules.touches(world, style, x, y, @frames, prize)
     }
@@ -68,6 +69,7 @@ fn trace_bundle(world: World, style: Style, x: Int, y: Int, max_slack: Int) -> B
   var slack = max_slack, has_merged = false
   loop {
     invariant frames >= 0 and 0 <= slack <= max_slack
+    invariant every id in prizes { id < world.prizes.areas.size }
     invariant not rules.is_blocked(world.walls.areas, body.x, body.y)
     invariant every takeoff in x..=x + slack {
       rules.is_airborne(world, style, takeoff, y, frames)

@@ -1,0 +1,186 @@
+// Derives the intervals of takeoff positions from which a jump style achieves each goal.
+part takeoffs_proof
+
+import ./area { Area }
+import ./index { Index }
+import ./rules
+import ./style { Style }
+import ./sweep { Bundle }
+import ./world { World }
+
+pub type Goal =
+  | ledge(Size)        // Land on this ledge.
+  | prize(Size)        // Touch this prize, and land somewhere.
+  | fatal_prize(Size)  // Touch this prize, and fall out of the level.
+
+pub data Takeoffs { first: Int, last: Int, goal: Goal }
+
+// Whether the flight from (x, y) achieves a goal, by the rules of motion.
+pub spec fn achieves(
+  world: World,
+  ledges: [Area],
+  style: Style,
+  x: Int,
+  y: Int,
+  goal: Goal,
+) -> Bool {
+  any frames: Int {
+    rules.lasts(world, style, x, y, frames)
+      and is_achieved_in(world, ledges, style, x, y, frames, goal)
+  }
+}
+
+spec fn is_achieved_in(
+  world: World,
+  ledges: [Area],
+  style: Style,
+  x: Int,
+  y: Int,
+  frames: Int,
+  goal: Goal,
+) -> Bool {
+  end = rules.state_after(world, style, x, y, frames)
+  has_landed = rules.is_standing(world, end)
+  prizes = world.prizes.areas
+  match goal {
+    :ledge(id) => has_landed
+      and id < ledges.size
+      and ledges[id].left <= end.x <= ledges[id].right
+      and ledges[id].bottom <= end.y <= ledges[id].top
+    :prize(id) =>
+      has_landed and id < prizes.size and rules.touches(world, style, x, y, frames, prizes[id])
+    :fatal_prize(id) =>
+      not has_landed and id < prizes.size and rules.touches(world, style, x, y, frames, prizes[id])
+  }
+}
+
+// Returns the intervals of one ledge and one style, in order of their first positions.
+pub fn find_all(world: World, ledges: Index, from: Area, style: Style) -> List<Takeoffs> {
+  require world.walls.overlapping(from).is_empty()
+
+  // Every position of an interval works, and the positions beside it don't.
+  claim every interval in result {
+    from.left <= interval.first <= interval.last <= from.right
+      and every x in max(from.left, interval.first - 1)..=min(from.right, interval.last + 1) {
+        achieves(world, ledges.areas, style, x, from.top, interval.goal)
+          == (interval.first <= x <= interval.last)
+      }
+  }
+
+  // No position that works is left out.
+  claim every x in from.left..=from.right {
+    every goal: Goal {
+      if achieves(world, ledges.areas, style, x, from.top, goal) {
+        any interval in result {
+          interval.goal == goal and interval.first <= x <= interval.last
+        }
+      }
+    }
+  }
+
+  stretches = stretches_of(world, ledges, from, style)
+  prove every x in from.left..=from.right {
+    every goal: Goal {
+      works(stretches, x, goal) == achieves(world, ledges.areas, style, x, from.top, goal)
+    }
+  } by {
+    is_in_a_stretch(stretches, x)
+  }
+
+  join(stretches)
+}
+
+// Neighboring takeoffs that all achieve just these goals.
+data Stretch { first: Int, last: Int, goals: List<Goal> }
+
+fn stretches_of(world: World, ledges: Index, from: Area, style: Style) -> List<Stretch> {
+  require world.walls.overlapping(from).is_empty()
+  claim is_row(result)
+    and result[0].first == from.left
+    and result[result.size - 1].last == from.right
+  claim every stretch in result {
+    every x in stretch.first..=stretch.last {
+      every goal: Goal {
+        stretch.goals.has(goal) == achieves(world, ledges.areas, style, x, from.top, goal)
+      }
+    }
+  }
+
+  sweep.sweep(world, style, from).map(bundle => {
+    goals = goals_of(bundle, ledges)
+    prove every x in bundle.first..=bundle.last {
+      every goal: Goal {
+        goals.has(goal) == achieves(world, ledges.areas, style, x, from.top, goal)
+      }
+    } by {
+      achieves_what_its_bundle_does(world, ledges.areas, style, x, from.top, bundle)
+    }
+
+    Stretch { first: bundle.first, last: bundle.last, goals }
+  })
+}
+
+fn goals_of(bundle: Bundle, ledges: Index) -> List<Goal> {
+  claim if bundle.landing is some(landing) {
+    every ledge in ledges.areas { ledge.overlaps(landing) == ledge.contains(landing) }
+  }
+
+  claim every goal: Goal { result.has(goal) == is_goal_of(bundle, ledges.areas, goal) }
+
+  var goals = List<Goal>()
+  if bundle.landing is some(landing) {
+    [id] = ledges.overlapping(landing) else panic("a landing isn't on exactly one ledge")
+    if not ledges.areas[id].contains(landing) { panic("a landing reaches past its ledge") }
+    goals.push(:ledge(id))
+  }
+
+  goals + bundle.prizes.keys()
+    .map(id => if bundle.landing is none { Goal.fatal_prize(id) } else { Goal.prize(id) })
+}
+
+// Joins neighboring stretches into one interval for each goal that they share.
+fn join(stretches: [Stretch]) -> List<Takeoffs> {
+  proved require is_row(stretches)
+  claim every interval in result { is_exact(stretches, interval) }
+  claim every stretch in stretches {
+    every goal in stretch.goals { is_covered(result, stretch, goal) }
+  }
+
+  proof is_in_order(stretches)
+  var intervals = List<Takeoffs>()
+  for at, stretch in stretches {
+    invariant every interval in intervals { is_exact(stretches, interval) }
+    invariant every done in stretches[..at] {
+      every goal in done.goals { is_covered(intervals, done, goal) }
+    }
+
+    prove every goal in stretch.goals {
+      if at > 0 and stretches[at - 1].goals.has(goal) { is_covered(intervals, stretch, goal) }
+    } by {
+      goes_on(stretches, intervals, at, goal)
+    }
+
+    begun = stretch.goals.filter(goal => at == 0 or not stretches[at - 1].goals.has(goal))
+    intervals.append(begun.map(goal => interval_from(stretches, at, goal)))
+  }
+
+  intervals
+}
+
+fn interval_from(stretches: [Stretch], start: Size, goal: Goal) -> Takeoffs {
+  proved require is_row(stretches) and start < stretches.size and stretches[start].goals.has(goal)
+  proved require start == 0 or not stretches[start - 1].goals.has(goal)
+  claim is_exact(stretches, result) and result.goal == goal
+  claim result.first == stretches[start].first and result.last >= stretches[start].last
+
+  proof is_in_order(stretches)
+  var end = start
+  while end + 1 < stretches.size and stretches[end + 1].goals.has(goal) {
+    invariant start <= end < stretches.size
+    invariant every x in stretches[start].first..=stretches[end].last { works(stretches, x, goal) }
+
+    end += 1
+  }
+
+  Takeoffs { first: stretches[start].first, last: stretches[end].last, goal }
+}

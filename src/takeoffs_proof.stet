@@ -1,0 +1,98 @@
+// Why joining bundles gives exact intervals.
+part of takeoffs
+
+spec fn is_goal_of(bundle: Bundle, ledges: [Area], goal: Goal) -> Bool {
+  match goal {
+    :ledge(id) =>
+      id < ledges.size and bundle.landing is some(landing) and ledges[id].contains(landing)
+    :prize(id) => bundle.prizes.has(id) and bundle.landing is not none
+    :fatal_prize(id) => bundle.prizes.has(id) and bundle.landing is none
+  }
+}
+
+proof fn achieves_what_its_bundle_does(
+  world: World,
+  ledges: [Area],
+  style: Style,
+  x: Int,
+  y: Int,
+  bundle: Bundle,
+) {
+  require bundle.describes(world, style, x, y)
+  require if bundle.landing is some(landing) {
+    every ledge in ledges { ledge.overlaps(landing) == ledge.contains(landing) }
+  }
+
+  claim every goal: Goal {
+    achieves(world, ledges, style, x, y, goal) == is_goal_of(bundle, ledges, goal)
+  }
+
+  prove every frames: Int {
+    if rules.lasts(world, style, x, y, frames) { frames == bundle.frames }
+  } by {
+    stays_over(world, style, x, y, frames, bundle.frames - 1)
+    stays_over(world, style, x, y, bundle.frames, frames - 1)
+  }
+
+  prove every goal: Goal {
+    is_achieved_in(world, ledges, style, x, y, bundle.frames, goal)
+      == is_goal_of(bundle, ledges, goal)
+  }
+}
+
+proof fn stays_over(world: World, style: Style, x: Int, y: Int, early: Int, late: Int) {
+  claim if early <= late and rules.is_airborne(world, style, x, y, late) {
+    rules.is_airborne(world, style, x, y, early)
+  }
+}
+
+// Whether each stretch begins where the one before it ends.
+spec fn is_row(stretches: [Stretch]) -> Bool {
+  stretches.size > 0
+    and (every stretch in stretches { stretch.first <= stretch.last })
+    and every at in 1..stretches.size { stretches[at].first == stretches[at - 1].last + 1 }
+}
+
+spec fn works(stretches: [Stretch], x: Int, goal: Goal) -> Bool {
+  any stretch in stretches {
+    stretch.first <= x <= stretch.last and stretch.goals.has(goal)
+  }
+}
+
+spec fn is_exact(stretches: [Stretch], interval: Takeoffs) -> Bool {
+  stretches.size > 0
+    and stretches[0].first <= interval.first <= interval.last <= stretches[stretches.size - 1].last
+    and (every x in interval.first..=interval.last { works(stretches, x, interval.goal) })
+    and not works(stretches, interval.first - 1, interval.goal)
+    and not works(stretches, interval.last + 1, interval.goal)
+}
+
+spec fn is_covered(intervals: [Takeoffs], stretch: Stretch, goal: Goal) -> Bool {
+  any interval in intervals {
+    interval.goal == goal and interval.first <= stretch.first and stretch.last <= interval.last
+  }
+}
+
+proof fn is_in_order(stretches: [Stretch]) {
+  require is_row(stretches)
+  claim every late in 0..stretches.size {
+    every early in 0..late { stretches[early].last < stretches[late].first }
+  }
+}
+
+proof fn is_in_a_stretch(stretches: [Stretch], x: Int) {
+  require is_row(stretches) and stretches[0].first <= x <= stretches[stretches.size - 1].last
+  claim any stretch in stretches { stretch.first <= x <= stretch.last }
+
+  last = stretches.size - 1
+  if x < stretches[last].first { is_in_a_stretch(stretches[..last], x) }
+}
+
+// An exact interval can't stop before a stretch that has its goal.
+proof fn goes_on(stretches: [Stretch], intervals: [Takeoffs], at: Int, goal: Goal) {
+  require is_row(stretches) and 0 <= at < stretches.size and stretches[at].goals.has(goal)
+  require every interval in intervals { is_exact(stretches, interval) }
+  claim if at > 0 and is_covered(intervals, stretches[at - 1], goal) {
+    is_covered(intervals, stretches[at], goal)
+  }
+}
