@@ -4,8 +4,27 @@
 pub data Style { run: Int, strength: Int }
 
 pub Style is Shown {
-  fn text(self) -> Text {
-    run = if @run > 0 { "+{@run}" } else { "{@run}" }
-    "run {run}, jump {@strength}"
-  }
+  fn text(self) -> Text { "run {signed(@run)}, jump {@strength}" }
 }
+
+// Every style that the speeds and strengths allow, slowest and weakest first.
+pub fn all_of(run_speeds: [Int], jump_strengths: [Int]) -> List<Style> {
+  runs = sorted_once(run_speeds).flat_map(speed => if speed == 0 { [0] } else { [speed, -speed] })
+  strengths = sorted_once([0] + jump_strengths)
+  runs
+    .flat_map(run => strengths.map(strength => Style { run, strength }))
+    .filter(style => style.run != 0 or style.strength != 0)
+}
+
+// This reads the styles themselves, so that it can't name one that wasn't tried.
+pub fn describe(styles: [Style]) -> Text {
+  runs = sorted_once(styles.map(style => style.run)).map(run => signed(run))
+  strengths = sorted_once(styles.map(style => style.strength)).map(strength => "{strength}")
+  "run {runs.join(", ")} with jump {strengths.join(", ")}, and no steering in the air"
+}
+
+fn signed(run: Int) -> Text {
+  if run > 0 { "+{run}" } else { "{run}" }
+}
+
+fn sorted_once(numbers: [Int]) -> List<Int> { Set.of(numbers).keys().sorted() }
