@@ -1,14 +1,17 @@
 import cli
 import io
-import ./level { Coordinate, Level, Position, Speed }
+import ./course { Course }
+import ./level { Coordinate, Position, Speed }
+import ./listing
 import ./physics
 import ./replay
 import ./style { Style }
-import ./world { World }
+import ./wording
 
 // Works out where a platform game's hero can get to. LEVEL is a JSON file, or - for standard input.
 type Command =
-  | replay(level: cli.FileOrDash, Takeoff)  // play one jump, frame by frame
+  | list(level: cli.FileOrDash, ledge: Int?)  // list the jumps from one ledge, or from all
+  | replay(level: cli.FileOrDash, Takeoff)    // play one jump, frame by frame
 
 data Takeoff {
   x: Position,      // where the hero's left side is at takeoff
@@ -23,27 +26,44 @@ Takeoff is cli.Cli
 // The level or the command line can't be used.
 data BadInput { message: LogLine }
 
-fn read_level(file: cli.FileOrDash) -> Level {
+fn read_course(file: cli.FileOrDash) -> Course {
   source = io.reader_or_stdin(file.path()).read_all() catch e {
     fail BadInput { message: "{file}: {e.reason}" }
   }
 
-  level.parse(source) catch e { fail BadInput { message: "{file}: {e}" } }
+  Course(level.parse(source)) catch e { fail BadInput { message: "{file}: {e}" } }
 }
 
-fn print_replay(layout: Level, takeoff: Takeoff) {
-  world = World(layout)
+fn ledge_id(course: Course, number: Int) -> Size {
+  count = course.ledges.areas.size
+  if not 1 <= number <= count {
+    fail BadInput { message: "there's no ledge {number}: they go from 1 to {count}" }
+  }
+
+  number - 1
+}
+
+fn print_jumps(course: Course, number: Int?) {
+  only = if number is some(given) { some(ledge_id(course, given)) } else { none }
+  Console.print(wording.styles_considered(course))
+  for id in 0..course.ledges.areas.size {
+    if only is none or only == id { Console.print("\n{listing.of_ledge(course, id).trim_end()}") }
+  }
+}
+
+fn print_replay(course: Course, takeoff: Takeoff) {
+  world = course.world
   Takeoff { x, y, run, jump } = takeoff
   if not physics.can_stand(world, x, y) {
     fail BadInput { message: "the hero can't stand at x {x}, y {y}" }
   }
 
   Console.print("frame 0: x {x}, y {y}")
-  var has_touched = List.filled(layout.prizes.size, false)
+  var has_touched = List.filled(course.level.prizes.size, false)
   ending = replay.replay(world, Style { run, strength: jump }, x, y, (frame, body, prizes) => {
     var line = "frame {frame}: x {body.x}, y {body.y}"
     for id in prizes.sorted() {
-      if not has_touched[id] { line.add(", touches {layout.prizes[id].name}") }
+      if not has_touched[id] { line.add(", touches {wording.prize(course, id)}") }
       has_touched[id] = true
     }
 
@@ -57,7 +77,8 @@ fn print_replay(layout: Level, takeoff: Takeoff) {
 
 fn execute(command: Command) -> u8 {
   match command {
-    :replay(file, takeoff) => print_replay(read_level(file), takeoff)
+    :list(file, ledge) => print_jumps(read_course(file), ledge)
+    :replay(file, takeoff) => print_replay(read_course(file), takeoff)
   }
 
   0

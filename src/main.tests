@@ -30,6 +30,34 @@ test "replay prints each frame, and a prize when it's first touched" with scenar
   })
 }
 
+const styles =
+  "Jump styles considered: run -3, 0, +3 with jump 0, 5, 8, and no steering in the air."
+
+test "list prints one ledge's jumps, or every ledge's" with scenarios {
+  with_cave(() => {
+    expect run_command("list cave.json 3") == printed("""
+      {styles}
+
+      From ledge 3 (stump), x 93..111, y 10:
+        run -3, jump 5  from x 93..111, y 10  19 positions  lands on ledge 2 (ground)
+        run -3, jump 8  from x 93..111, y 10  19 positions  lands on ledge 2 (ground)
+        run -3, jump 0  from x 93..95, y 10   no timing     lands on ledge 2 (ground)
+        run +3, jump 8  from x 93..111, y 10  19 positions  lands on ledge 4 (cliff)
+        run +3, jump 5  from x 94..111, y 10  18 positions  lands on ledge 4 (cliff)
+      """)
+    expect run_command("list cave.json 5") == printed("""
+      {styles}
+
+      From ledge 5 (cellar), x 178..247, y -70:
+        walk to door
+        no jump in these styles leads anywhere else
+      """)
+    expect run_command("list cave.json").stdout.count("From ledge") == 6
+    expect run_command("list cave.json 0") == refused("there's no ledge 0: they go from 1 to 6")
+    expect run_command("list cave.json 7") == refused("there's no ledge 7: they go from 1 to 6")
+  })
+}
+
 test "bad input is refused" with scenarios {
   with_cave(() => {
     takeoff = "--x 10 --y 1 --run 0 --jump 1"

@@ -1,0 +1,47 @@
+// How ledges and jumps are put in words. Ledges are numbered from 1.
+import unicode
+import ./course { Course, Jump }
+import ./style
+import ./takeoffs { Goal }
+
+pub fn styles_considered(course: Course) -> Text {
+  "Jump styles considered: {style.describe(course.styles)}."
+}
+
+pub fn ledge(course: Course, id: Size) -> Text {
+  if course.ledge_name(id) is some(name) { "ledge {id + 1} ({name})" } else { "ledge {id + 1}" }
+}
+
+pub fn extent(course: Course, id: Size) -> Text {
+  area = course.ledges.areas[id]
+  "x {span(area.left, area.right)}, y {area.top}"
+}
+
+pub fn prize(course: Course, id: Size) -> Text { course.level.prizes[id].name }
+
+pub fn margin(jump: Jump) -> Text {
+  if jump.needs_timing { jump.positions().with_noun("position", "positions") } else { "no timing" }
+}
+
+// A jump as a row of a table. It has all that the replay command asks for.
+pub fn jump_row(course: Course, jump: Jump) -> List<Text> {
+  takeoffs = "from x {span(jump.first, jump.last)}, y {course.ledges.areas[jump.from].top}"
+  ["{jump.style}", takeoffs, margin(jump), outcome(course, jump.goal)]
+}
+
+fn outcome(course: Course, goal: Goal) -> Text {
+  match goal {
+    :ledge(id) => "lands on {ledge(course, id)}"
+    :prize(id) => "touches {prize(course, id)}, and lands"
+    :fatal_prize(id) => "touches {prize(course, id)}, and falls out of the level"
+  }
+}
+
+fn span(first: Int, last: Int) -> Text {
+  if first == last { "{first}" } else { "{first}..{last}" }
+}
+
+// Lines up rows under a heading.
+pub fn indented(rows: [List<Text>]) -> Text {
+  unicode.format_table(rows, []).lines().map(line => "  {line}\n").join("")
+}
