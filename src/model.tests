@@ -63,3 +63,87 @@ pub fn fly(level: Level, from_x: Int, from_y: Int, run: Int, strength: Int) -> F
 
   flight
 }
+
+// A ledge is known by its leftmost position.
+pub type Spot = ledge(Int, Int) | prize(Int) | fatal_prize(Int)
+
+pub data Way { from: Spot, to: Spot, margin: Int }
+
+pub const no_timing = 1000
+
+pub fn ledge_at(level: Level, x: Int, y: Int) -> Spot {
+  var left = x
+  while can_stand(level, left - 1, y) { left -= 1 }
+  :ledge(left, y)
+}
+
+pub fn spots_hit(level: Level, x: Int, y: Int, run: Int, strength: Int) -> List<Spot> {
+  flight = fly(level, x, y, run, strength)
+  if not flight.has_landed { return flight.prizes.map(id => Spot.fatal_prize(id)) }
+  (end_x, end_y) = flight.path[flight.path.size - 1]
+  flight.prizes.map(id => Spot.prize(id)) + [ledge_at(level, end_x, end_y)]
+}
+
+// Every walk and jump from every foothold.
+pub fn ways(level: Level) -> Set<Way> {
+  var found = Set<Way>()
+  for (x, y) in footholds(level) {
+    from = ledge_at(level, x, y)
+    var walked = Set<Int>()
+    add_prizes_at(level, x, y, edit walked)
+    for id in walked { found.add(Way { from, to: :prize(id), margin: no_timing }) }
+
+    for speed in level.run_speeds {
+      for run in [Int(speed), -speed] {
+        for strength in level.jump_strengths.map(strength => Int(strength)) + [0] {
+          for to in spots_hit(level, x, y, run, strength) {
+            found.add(Way { from, to, margin: margin_from(level, x, y, run, strength, to) })
+          }
+        }
+      }
+    }
+  }
+
+  found
+}
+
+// How many positions in a row work, counting from x to the right.
+fn margin_from(level: Level, x: Int, y: Int, run: Int, strength: Int, to: Spot) -> Int {
+  if strength == 0 and run != 0 and always_drops_to(level, x, y, run, to) { return no_timing }
+  var count = 0
+  while can_stand(level, x + count, y) and spots_hit(level, x + count, y, run, strength).has(to) {
+    count += 1
+  }
+
+  count
+}
+
+// Whether a hero who keeps running gets there, from wherever on the ledge it sets out.
+fn always_drops_to(level: Level, x: Int, y: Int, run: Int, to: Spot) -> Bool {
+  ledge = ledge_at(level, x, y)
+  for start in -30..30 {
+    if not can_stand(level, start, y) or ledge_at(level, start, y) != ledge { continue }
+    var at = start
+    while can_stand(level, at + run, y) and ledge_at(level, at + run, y) == ledge { at += run }
+    if not spots_hit(level, at, y, run, 0).has(to) { return false }
+  }
+
+  true
+}
+
+// The margin of the hardest jump on the best route to each spot that can be reached.
+pub fn best_margins(all_ways: Set<Way>, start: Spot) -> Map<Spot, Int> {
+  var best = Map.of_pairs([(start, no_timing)]), has_improved = true
+  while has_improved {
+    has_improved = false
+    for way in all_ways {
+      margin = min(best.get(way.from) else 0, way.margin)
+      if margin > (best.get(way.to) else 0) {
+        best[way.to] = margin
+        has_improved = true
+      }
+    }
+  }
+
+  best
+}

@@ -1,0 +1,75 @@
+// Where the hero can get to from the start, and by which jumps.
+import ./course { Course, Jump }
+import ./routes { Link, Routes, no_risk }
+import ./takeoffs { Goal }
+
+pub type Move = jump(Jump) | walk(from: Size, prize: Size)
+
+// Each goal is a node of the routes' graph, where a ledge keeps its id. Each move is a link.
+pub type Survey { pub readonly course: Course, moves: List<Move>, routes: Routes }
+
+pub fn Move.margin(self) -> Int {
+  match self {
+    :jump(jump) => if jump.needs_timing { jump.positions() } else { no_risk }
+    :walk(_, _) => no_risk
+  }
+}
+
+pub fn Move.from(self) -> Size {
+  match self {
+    :jump(jump) => jump.from
+    :walk(from, _) => from
+  }
+}
+
+fn Move.goal(self) -> Goal {
+  match self {
+    :jump(jump) => jump.goal
+    :walk(_, prize) => :prize(prize)
+  }
+}
+
+pub fn Survey.new(take course: Course) -> Survey {
+  var by_ledge = List.filled(course.ledges.areas.size, List<Move>())
+  by_ledge.parallel_each((ledge, edit moves) => moves = best_moves(course, ledge))
+  moves = by_ledge.flat_map(from_one => from_one)
+  links = moves.map(move => Link {
+    from: move.from(),
+    to: node_of(course, move.goal()),
+    margin: move.margin(),
+  })
+
+  routes = Routes(course.ledges.areas.size + 2 * course.level.prizes.size, links, course.start)
+  Survey { course, moves, routes }
+}
+
+pub fn Survey.reaches(self, goal: Goal) -> Bool { @routes.reaches(node_of(@course, goal)) }
+
+// The route from the start whose hardest jump is the most forgiving.
+pub fn Survey.route_to(self, goal: Goal) -> List<Move> {
+  require @reaches(goal)
+
+  @routes.to(node_of(@course, goal)).map(id => @moves[id])
+}
+
+// The most forgiving move from a ledge to each goal. A tie goes to the slower, weaker jump.
+fn best_moves(course: Course, from: Size) -> List<Move> {
+  var best = Map<Goal, Move>()
+  for prize in course.prizes_on(from) { best[:prize(prize)] = :walk(from, prize) }
+
+  for jump in course.jumps_from(from) {
+    move = Move.jump(jump)
+    edit kept = best.get_or_insert(jump.goal, move)
+    if move.margin() > kept.margin() { kept = move }
+  }
+
+  best.values()
+}
+
+fn node_of(course: Course, goal: Goal) -> Size {
+  match goal {
+    :ledge(id) => id
+    :prize(id) => course.ledges.areas.size + 2 * id
+    :fatal_prize(id) => course.ledges.areas.size + 2 * id + 1
+  }
+}
