@@ -14,7 +14,7 @@
   ],
   "prizes": [
     {"name": "key", "x": 230, "y": 48, "width": 6, "height": 6},
-    {"name": "coin", "x": 88, "y": -60, "width": 4, "height": 4},
+    {"name": "coin", "x": 122, "y": -60, "width": 4, "height": 4},
     {"name": "crown", "x": 40, "y": 90, "width": 8, "height": 8},
     {"name": "door", "x": 190, "y": -70, "width": 10, "height": 16}
   ]

@@ -3,6 +3,7 @@ import ./area { Area }
 import ./index { Index }
 import ./ledges
 import ./level { Level }
+import ./routes { no_risk }
 import ./style { Style }
 import ./takeoffs { Goal }
 import ./world { World }
@@ -18,7 +19,10 @@ pub type Course {
 // Taking off in this style from any x in first..=last achieves the goal.
 pub data Jump { from: Size, style: Style, first: Int, last: Int, goal: Goal, needs_timing: Bool }
 
-pub fn Jump.positions(self) -> Int { @last - @first + 1 }
+// How forgiving the jump is: the number of positions that it works from.
+pub fn Jump.margin(self) -> Int {
+  if @needs_timing { @last - @first + 1 } else { no_risk }
+}
 
 pub type BadStart = inside_a_solid | in_the_air
 
@@ -43,6 +47,10 @@ pub fn Course.new(take level: Level) -> Course {
   )
   Course { level, world, ledges: all_ledges, styles, start }
 }
+
+pub fn Course.ledge_ids(self) -> List<Size> { List.filled_by(@ledges.areas.size, id => Size(id)) }
+
+pub fn Course.prize_ids(self) -> List<Size> { List.filled_by(@level.prizes.size, id => Size(id)) }
 
 // The ids of the prizes that the hero touches by walking along a ledge.
 pub fn Course.prizes_on(self, ledge: Size) -> List<Size> {

@@ -3,13 +3,13 @@ import ./course { Course }
 import ./takeoffs { Goal }
 import ./wording
 
-// A ledge and all of its jumps, by goal and then with the most takeoffs first.
+// A ledge and all of its jumps, by goal and then with the most forgiving first.
 pub fn of_ledge(course: Course, ledge: Size) -> Text {
   var text = "From {wording.ledge(course, ledge)}, {wording.extent(course, ledge)}:\n"
   prizes = course.prizes_on(ledge)
   for id in prizes { text.add("  walk to {wording.prize(course, id)}\n") }
 
-  jumps = course.jumps_from(ledge).sorted_by(jump => (rank(jump.goal), -jump.positions()))
+  jumps = course.jumps_from(ledge).sorted_by(jump => (rank(jump.goal), -jump.margin()))
   if jumps.is_empty() { text.add("  no jump in these styles leads anywhere else\n") }
   text + wording.indented(jumps.map(jump => wording.jump_row(course, jump)))
 }

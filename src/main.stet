@@ -5,11 +5,15 @@ import ./level { Coordinate, Position, Speed }
 import ./listing
 import ./physics
 import ./replay
+import ./report
 import ./style { Style }
+import ./survey { Survey }
 import ./wording
 
 // Works out where a platform game's hero can get to. LEVEL is a JSON file, or - for standard input.
 type Command =
+  | check(level: cli.FileOrDash)              // report what can be reached, and the best routes
+  | route(level: cli.FileOrDash, ledge: Int)  // show the best route to a ledge
   | list(level: cli.FileOrDash, ledge: Int?)  // list the jumps from one ledge, or from all
   | replay(level: cli.FileOrDash, Takeoff)    // play one jump, frame by frame
 
@@ -41,6 +45,21 @@ fn ledge_id(course: Course, number: Int) -> Size {
   }
 
   number - 1
+}
+
+// Returns whether every prize can be reached.
+fn print_report(take course: Course) -> Bool {
+  survey = Survey(course)
+  report.whole(survey, section => Console.print(section.trim_end()))
+  survey.reached_prizes().size == survey.course.level.prizes.size
+}
+
+// Returns whether there is a route.
+fn print_route(take course: Course, number: Int) -> Bool {
+  id = ledge_id(course, number)
+  survey = Survey(course)
+  Console.print(report.route_to_ledge(survey, id).trim_end())
+  survey.reaches(:ledge(id))
 }
 
 fn print_jumps(course: Course, number: Int?) {
@@ -77,6 +96,8 @@ fn print_replay(course: Course, takeoff: Takeoff) {
 
 fn execute(command: Command) -> u8 {
   match command {
+    :check(file) => if not print_report(read_course(file)) { return 1 }
+    :route(file, ledge) => if not print_route(read_course(file), ledge) { return 1 }
     :list(file, ledge) => print_jumps(read_course(file), ledge)
     :replay(file, takeoff) => print_replay(read_course(file), takeoff)
   }

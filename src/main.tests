@@ -2,6 +2,7 @@
 import server/scenarios { CommandResult, run_command }
 
 const cave: [u8] = embed "../examples/cave.json"
+const cave_report: [u8] = embed "../examples/cave.txt"
 
 fn with_cave(scene: fn()) {
   files: [(Str, [u8])] = [("cave.json", cave)]
@@ -39,11 +40,13 @@ test "list prints one ledge's jumps, or every ledge's" with scenarios {
       {styles}
 
       From ledge 3 (stump), x 93..111, y 10:
-        run -3, jump 5  from x 93..111, y 10  19 positions  lands on ledge 2 (ground)
-        run -3, jump 8  from x 93..111, y 10  19 positions  lands on ledge 2 (ground)
-        run -3, jump 0  from x 93..95, y 10   no timing     lands on ledge 2 (ground)
-        run +3, jump 8  from x 93..111, y 10  19 positions  lands on ledge 4 (cliff)
-        run +3, jump 5  from x 94..111, y 10  18 positions  lands on ledge 4 (cliff)
+        run -3, jump 0  from x 93..95, y 10    no timing     lands on ledge 2 (ground)
+        run -3, jump 5  from x 93..111, y 10   19 positions  lands on ledge 2 (ground)
+        run -3, jump 8  from x 93..111, y 10   19 positions  lands on ledge 2 (ground)
+        run +3, jump 8  from x 93..111, y 10   19 positions  lands on ledge 4 (cliff)
+        run +3, jump 5  from x 94..111, y 10   18 positions  lands on ledge 4 (cliff)
+        run +3, jump 0  from x 109..111, y 10  no timing     touches coin, and falls out of the level
+        run +3, jump 5  from x 93, y 10        1 position    touches coin, and falls out of the level
       """)
     expect run_command("list cave.json 5") == printed("""
       {styles}
@@ -55,6 +58,48 @@ test "list prints one ledge's jumps, or every ledge's" with scenarios {
     expect run_command("list cave.json").stdout.count("From ledge") == 6
     expect run_command("list cave.json 0") == refused("there's no ledge 0: they go from 1 to 6")
     expect run_command("list cave.json 7") == refused("there's no ledge 7: they go from 1 to 6")
+  })
+}
+
+test "check prints the whole report, and exits with 1 if a prize can't be reached" with scenarios {
+  with_cave(() => {
+    expect run_command("check cave.json")
+      == CommandResult { exit_code: 1, stdout: cave_report.utf8_lossy() }
+  })
+}
+
+test "check exits with 0 if every prize can be reached" with scenarios {
+  room = """
+    \{
+      "hero": \{"width": 1, "height": 1}, "gravity": 1, "run_speeds": [1], "jump_strengths": [2],
+      "start": \{"x": 0, "y": 0}, "solids": [\{"x": 0, "y": -1, "width": 9, "height": 1}],
+      "prizes": [\{"name": "door", "x": 8, "y": 0, "width": 1, "height": 1}]
+    }
+    """
+  with_cave(() => {
+    expect run_command("check -", input: room) == printed("""
+      From ledge 1, the hero can reach 1 of 1 ledge and 1 of 1 prize.
+        Jump styles considered: run -1, +1 with jump 0, 2, and no steering in the air.
+
+      Reachable ledges, with the hardest jump on the best route to each:
+        ledge 1  x 0..8, y 0  start
+
+      Route to door, which needs no timing:
+        walk      touches door
+      """)
+  })
+}
+
+test "route shows the way to a ledge, or says which styles found none" with scenarios {
+  with_cave(() => {
+    expect run_command("route cave.json 3") == printed("""
+      Route to ledge 3 (stump), whose hardest jump works from 19 positions:
+        run +3, jump 8  from x 45..63, y 0  19 positions  lands on ledge 3 (stump)  <- hardest
+      """)
+    expect run_command("route cave.json 2") == printed("The hero starts on ledge 2 (ground).")
+    expect run_command("route cave.json 1")
+      == printed("There's no route to ledge 1 (west wall).\n  {styles}", exit_code: 1)
+    expect run_command("route cave.json 7") == refused("there's no ledge 7: they go from 1 to 6")
   })
 }
 

@@ -58,6 +58,7 @@ pub fn Routes.reaches(self, node: Size) -> Bool {
 pub fn Routes.to(self, node: Size) -> List<Size> {
   require @reaches(node)
   claim is_route(@links, result, @start, node)
+  claim smallest_margin(@links, result) == @margin_to(node)
   claim every ids: List<Size> {
     if is_route(@links, ids, @start, node) {
       smallest_margin(@links, ids) <= smallest_margin(@links, result)
@@ -89,8 +90,15 @@ pub fn Routes.to(self, node: Size) -> List<Size> {
   backward.reversed()
 }
 
+// The smallest margin on the best route.
+pub fn Routes.margin_to(self, node: Size) -> Int {
+  require @reaches(node)
+
+  @arrivals[node]?.margin else panic("a node that's reached has an arrival")
+}
+
 // The id of the last link of the best route, unless there's no route or it's empty.
-pub fn Routes.last_link(self, node: Size) -> Size? { (try @arrivals[node]).link }
+fn Routes.last_link(self, node: Size) -> Size? { (try @arrivals[node]).link }
 
 // Whether each arrival is that of a real route, and no link would improve on one.
 fn is_settled(links: [Link], start: Size, arrivals: [Arrival?]) -> Bool {

@@ -1,4 +1,5 @@
 // Where the hero can get to from the start, and by which jumps.
+import graph
 import ./course { Course, Jump }
 import ./routes { Link, Routes, no_risk }
 import ./takeoffs { Goal }
@@ -10,7 +11,7 @@ pub type Survey { pub readonly course: Course, moves: List<Move>, routes: Routes
 
 pub fn Move.margin(self) -> Int {
   match self {
-    :jump(jump) => if jump.needs_timing { jump.positions() } else { no_risk }
+    :jump(jump) => jump.margin()
     :walk(_, _) => no_risk
   }
 }
@@ -39,18 +40,41 @@ pub fn Survey.new(take course: Course) -> Survey {
     margin: move.margin(),
   })
 
-  routes = Routes(course.ledges.areas.size + 2 * course.level.prizes.size, links, course.start)
+  routes = Routes(node_count(course), links, course.start)
   Survey { course, moves, routes }
 }
 
-pub fn Survey.reaches(self, goal: Goal) -> Bool { @routes.reaches(node_of(@course, goal)) }
+pub fn Survey.reaches(self, goal: Goal) -> Bool { @routes.reaches(@node(goal)) }
+
+pub fn Survey.reached_ledges(self) -> List<Size> {
+  @course.ledge_ids().filter(id => @reaches(:ledge(id)))
+}
+
+pub fn Survey.reached_prizes(self) -> List<Size> {
+  @course.prize_ids().filter(id => @reaches(:prize(id)))
+}
+
+// The margin of the hardest jump on the best route.
+pub fn Survey.margin_to(self, goal: Goal) -> Int {
+  require @reaches(goal)
+
+  @routes.margin_to(@node(goal))
+}
 
 // The route from the start whose hardest jump is the most forgiving.
 pub fn Survey.route_to(self, goal: Goal) -> List<Move> {
   require @reaches(goal)
 
-  @routes.to(node_of(@course, goal)).map(id => @moves[id])
+  @routes.to(@node(goal)).map(id => @moves[id])
 }
+
+// Which nodes lead to which, whether or not the hero can get to them.
+pub fn Survey.as_graph(self) -> graph.Graph {
+  edges = @routes.links.map(link => (Int(link.from), Int(link.to)))
+  graph.Graph.from_edges(node_count(@course), edges) else panic("every link joins two nodes")
+}
+
+pub fn Survey.node(self, goal: Goal) -> Size { node_of(@course, goal) }
 
 // The most forgiving move from a ledge to each goal. A tie goes to the slower, weaker jump.
 fn best_moves(course: Course, from: Size) -> List<Move> {
@@ -65,6 +89,8 @@ fn best_moves(course: Course, from: Size) -> List<Move> {
 
   best.values()
 }
+
+fn node_count(course: Course) -> Size { course.ledges.areas.size + 2 * course.level.prizes.size }
 
 fn node_of(course: Course, goal: Goal) -> Size {
   match goal {

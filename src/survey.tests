@@ -32,6 +32,7 @@ test "reaches what the model does, with the same hardest jump" (seed: u64) {
     expect survey.reaches(goal) == (best is not none)
     if best is some(margin) {
       hardest = survey.route_to(goal).map(move => move.margin()).min() else no_risk
+      expect survey.margin_to(goal) == hardest
       expect min(hardest, model.no_timing) == margin
     }
   }

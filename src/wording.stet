@@ -1,6 +1,7 @@
 // How ledges and jumps are put in words. Ledges are numbered from 1.
 import unicode
 import ./course { Course, Jump }
+import ./routes { no_risk }
 import ./style
 import ./takeoffs { Goal }
 
@@ -19,14 +20,17 @@ pub fn extent(course: Course, id: Size) -> Text {
 
 pub fn prize(course: Course, id: Size) -> Text { course.level.prizes[id].name }
 
-pub fn margin(jump: Jump) -> Text {
-  if jump.needs_timing { jump.positions().with_noun("position", "positions") } else { "no timing" }
+pub fn margin(positions: Int) -> Text {
+  if positions == no_risk { "no timing" } else { positions.with_noun("position", "positions") }
+}
+
+pub fn takeoff_range(course: Course, jump: Jump) -> Text {
+  "from x {span(jump.first, jump.last)}, y {course.ledges.areas[jump.from].top}"
 }
 
 // A jump as a row of a table. It has all that the replay command asks for.
 pub fn jump_row(course: Course, jump: Jump) -> List<Text> {
-  takeoffs = "from x {span(jump.first, jump.last)}, y {course.ledges.areas[jump.from].top}"
-  ["{jump.style}", takeoffs, margin(jump), outcome(course, jump.goal)]
+  ["{jump.style}", takeoff_range(course, jump), margin(jump.margin()), outcome(course, jump.goal)]
 }
 
 fn outcome(course: Course, goal: Goal) -> Text {

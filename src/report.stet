@@ -1,0 +1,132 @@
+// What the check and route commands print.
+import ./course { Course }
+import ./routes { no_risk }
+import ./survey { Move, Survey }
+import ./takeoffs { Goal }
+import ./traps
+import ./wording
+
+// Passes the report to `print` a section at a time, since a long level's routes add up.
+pub fn whole<E>(survey: Survey, print: fn(Str) fails E) {
+  print(summary(survey))
+  for section in [unreachable_prizes(survey), unreachable_ledges(survey), no_way_back(survey)] {
+    if section is some(text) { print("\n{text}") }
+  }
+
+  print("\n{reachable_ledges(survey)}")
+  for id in survey.reached_prizes() {
+    print("\n{route(survey, :prize(id), wording.prize(survey.course, id))}")
+  }
+}
+
+pub fn route_to_ledge(survey: Survey, id: Size) -> Text {
+  name = wording.ledge(survey.course, id)
+  if survey.reaches(:ledge(id)) { return route(survey, :ledge(id), name) }
+  denial(survey.course, "There's no route to {name}.", [])
+}
+
+// Whatever says that something can't be reached goes through here, so that it names the styles.
+fn denial(course: Course, heading: Str, rows: [List<Text>]) -> Text {
+  "{heading}\n{wording.indented(rows)}  {wording.styles_considered(course)}\n"
+}
+
+fn summary(survey: Survey) -> Text {
+  course = survey.course
+  ledges =
+    "{survey.reached_ledges().size} of {course.ledges.areas.size.with_noun("ledge", "ledges")}"
+  prizes =
+    "{survey.reached_prizes().size} of {course.level.prizes.size.with_noun("prize", "prizes")}"
+  start = wording.ledge(course, course.start)
+  denial(course, "From {start}, the hero can reach {ledges} and {prizes}.", [])
+}
+
+fn unreachable_prizes(survey: Survey) -> Text? {
+  var rows = List<List<Text>>()
+  for id, prize in survey.course.level.prizes {
+    if survey.reaches(:prize(id)) { continue }
+    why = if survey.reaches(:fatal_prize(id))
+        and survey.route_to(:fatal_prize(id)).last() is some(:jump(jump)) {
+      "only by falling out of the level, as with {jump.style} {wording.takeoff_range(survey.course, jump)}"
+    } else {
+      "never touched"
+    }
+
+    rows.push([prize.name, why])
+  }
+
+  if rows.is_empty() { none } else { denial(survey.course, "Unreachable prizes:", rows) }
+}
+
+fn unreachable_ledges(survey: Survey) -> Text? {
+  course = survey.course
+  rows =
+    course.ledge_ids().filter(id => not survey.reaches(:ledge(id))).map(id => ledge_row(course, id))
+  if rows.is_empty() { none } else { denial(course, "Unreachable ledges:", rows) }
+}
+
+fn no_way_back(survey: Survey) -> Text? {
+  course = survey.course
+  var rows = List<List<Text>>()
+  for trap in traps.find_all(survey) {
+    rows.push([trap.ledges.map(id => wording.ledge(course, id)).join(", ")])
+    lost = trap.lost_prizes.map(id => wording.prize(course, id)).join(", ")
+    rows.push([
+      if lost.is_empty() {
+        "  no prize is lost by going there"
+      } else {
+        "  out of reach from there: {lost}"
+      },
+    ])
+  }
+
+  if rows.is_empty() {
+    none
+  } else {
+    denial(course, "Places with no way back to the start:", rows)
+  }
+}
+
+fn reachable_ledges(survey: Survey) -> Text {
+  course = survey.course
+  rows = survey.reached_ledges().map(id => {
+    hardest = if id == course.start {
+      "start"
+    } else {
+      wording.margin(survey.margin_to(:ledge(id)))
+    }
+
+    ledge_row(course, id) + [hardest]
+  })
+
+  "Reachable ledges, with the hardest jump on the best route to each:\n{wording.indented(rows)}"
+}
+
+fn ledge_row(course: Course, id: Size) -> List<Text> {
+  [wording.ledge(course, id), wording.extent(course, id)]
+}
+
+fn route(survey: Survey, goal: Goal, name: Str) -> Text {
+  moves = survey.route_to(goal)
+  if moves.is_empty() { return "The hero starts on {name}.\n" }
+
+  hardest = survey.margin_to(goal)
+  rows = moves.map(move => {
+    row = move_row(survey.course, move)
+    if move.margin() == hardest and hardest != no_risk { row + ["<- hardest"] } else { row }
+  })
+
+  verdict = if hardest == no_risk {
+    "which needs no timing"
+  } else {
+    "whose hardest jump works from {wording.margin(hardest)}"
+  }
+
+  "Route to {name}, {verdict}:\n{wording.indented(rows)}"
+}
+
+fn move_row(course: Course, move: Move) -> List<Text> {
+  match move {
+    :jump(jump) => wording.jump_row(course, jump)
+    :walk(_, prize) => ["walk", "", "", "touches {wording.prize(course, prize)}"]
+  }
+}
