@@ -50,9 +50,12 @@ pub fn sweep(world: World, style: Style, ledge: Area) -> List<Bundle> {
       and every x in bundle.first..=bundle.last { bundle.describes(world, style, x, ledge.top) }
   }
 
-  var bundles = List<Bundle>(), x = ledge.left
+  // A bundle looks at every wall within its slack, so it starts with little more slack than recent
+  // ones had. With all the rest of the ledge, a floor made of tiles would take quadratic time.
+  var bundles = List<Bundle>(), x = ledge.left, lookahead = ledge.right - ledge.left
   while x <= ledge.right {
-    bundle = trace_bundle(world, style, x, ledge.top, ledge.right - x)
+    bundle = trace_bundle(world, style, x, ledge.top, min(lookahead, ledge.right - x))
+    lookahead = max(4 * (bundle.last - x + 1), lookahead / 2)
     x = bundle.last + 1
     bundles.push(bundle)
   }
