@@ -3,8 +3,14 @@ import ./course { Course }
 import ./takeoffs { Goal }
 import ./wording
 
+pub fn of_ledges(course: Course, ledges: [Size]) -> List<Text> {
+  var texts = List.filled(ledges.size, Text())
+  texts.parallel_each((at, edit text) => text = of_ledge(course, ledges[at]))
+  texts
+}
+
 // A ledge and all of its jumps, by goal and then with the most forgiving first.
-pub fn of_ledge(course: Course, ledge: Size) -> Text {
+fn of_ledge(course: Course, ledge: Size) -> Text {
   var text = "From {wording.ledge(course, ledge)}, {wording.extent(course, ledge)}:\n"
   prizes = course.prizes_on(ledge)
   for id in prizes { text.add("  walk to {wording.prize(course, id)}\n") }

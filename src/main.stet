@@ -63,11 +63,14 @@ fn print_route(take course: Course, number: Int) -> Bool {
 }
 
 fn print_jumps(course: Course, number: Int?) {
-  only = if number is some(given) { some(ledge_id(course, given)) } else { none }
-  Console.print(wording.styles_considered(course))
-  for id in 0..course.ledges.areas.size {
-    if only is none or only == id { Console.print("\n{listing.of_ledge(course, id).trim_end()}") }
+  ids: List<Size> = if number is some(given) {
+    [ledge_id(course, given)]
+  } else {
+    course.ledge_ids()
   }
+
+  Console.print(wording.styles_considered(course))
+  for text in listing.of_ledges(course, ids) { Console.print("\n{text.trim_end()}") }
 }
 
 fn print_replay(course: Course, takeoff: Takeoff) {
