@@ -32,10 +32,8 @@ fn denial(course: Course, heading: Str, rows: [List<Text>]) -> Text {
 
 fn summary(survey: Survey) -> Text {
   course = survey.course
-  ledges =
-    "{survey.reached_ledges().size} of {course.ledges.areas.size.with_noun("ledge", "ledges")}"
-  prizes =
-    "{survey.reached_prizes().size} of {course.level.prizes.size.with_noun("prize", "prizes")}"
+  ledges = "{survey.reached_ledges().size.with_commas()} of {course.ledges.areas.size.with_noun("ledge", "ledges")}"
+  prizes = "{survey.reached_prizes().size.with_commas()} of {course.level.prizes.size.with_noun("prize", "prizes")}"
   start = wording.ledge(course, course.start)
   denial(course, "From {start}, the hero can reach {ledges} and {prizes}.", [])
 }

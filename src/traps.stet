@@ -20,6 +20,7 @@ pub fn find_all(survey: Survey) -> List<Trap> {
   }
 
   by_place.values().map(ledges => {
+    // allow(slow-guard): it only loops over the one starting node.
     is_reached = map.reached([ledges[0]])
     Trap { ledges, lost_prizes: prizes.filter(id => not is_reached[survey.node(:prize(id))]) }
   })

@@ -34,7 +34,7 @@ expect_text '1 of 1 ledge and 1 of 1 prize'
 echo 'A climb of 2,000 platforms'
 row_of_solids 2000 40 80 30
 run check level.json
-expect_text 'of 2,000 ledges and 1 of 1 prize'
+expect_text '2,000 of 2,000 ledges and 1 of 1 prize'
 run route level.json 2000
 expect_text 'lands on ledge 2000'
 run list level.json
