@@ -103,6 +103,43 @@ test "route shows the way to a ledge, or says which styles found none" with scen
   })
 }
 
+// The word that follows the last `marker` in some output, without its punctuation.
+fn word_after(output: Str, marker: Str) -> Text {
+  words = output.words().list()
+  at = words.find_last_where(word => word == marker) else panic("no {marker} in {output}")
+  words[at + 1].trim_chars(ascii_set(",:"))
+}
+
+// Whether the replay command, from this x, ends as a row of the list command says.
+fn replays_as_listed(row: Str, x: Int) -> Bool {
+  style = "--run {word_after(row, "run")} --jump {word_after(row, "jump")}"
+  replayed = run_command("replay cave.json --x {x} --y {word_after(row, "y")} {style}").stdout
+  ending = if row.contains("falls") { "falls out of the level.\n" } else { "lands.\n" }
+  if not replayed.ends_with(ending) { return false }
+  if row.contains("touches") {
+    return replayed.contains("touches {word_after(row, "touches")}")
+  }
+
+  // No two of the cave's ledges have the same y.
+  heading = run_command("list cave.json {word_after(row, "ledge")}").stdout.lines()[2]
+  word_after(replayed, "y") == word_after(heading, "y")
+}
+
+test "a printed jump replays from both ends of its interval, and not beside it" with scenarios {
+  with_cave(() => {
+    listed = run_command("list cave.json").stdout
+    rows = listed.lines().filter(line => line.starts_with("  run"))
+    expect rows.size > 30
+    for row in rows {
+      interval = word_after(row, "x")
+      ends = interval.split('.').filter_map(number => number.to_int())
+      (first, last) = (ends[0], ends[ends.size - 1])
+      expect replays_as_listed(row, first) and replays_as_listed(row, last)
+      expect not replays_as_listed(row, first - 1) and not replays_as_listed(row, last + 1)
+    }
+  })
+}
+
 test "bad input is refused" with scenarios {
   with_cave(() => {
     takeoff = "--x 10 --y 1 --run 0 --jump 1"
