@@ -18,3 +18,14 @@ SPEC.md is a short brief. These are the answers that the program goes by until t
 4. A ledge or a prize is called unreachable, or a place is said to have no way back, only if no chain of jumps does it.
 5. Whenever I'm told that something can't be reached, I'm told which jump styles were considered.
 6. No route has a hardest jump that's more forgiving than the one on the route that I'm shown.
+
+## Other rules that a user would notice
+- Ledges are numbered from 1, by their left ends and then upward. A ledge takes the name of the first named solid under it, in the level's order.
+- Solids with a gap too narrow to fall through make one ledge. A wall or a low ceiling cuts a ledge in two. The top of a boundary wall is a ledge like any other, so it's usually listed as unreachable.
+- Walking, and a drop that needs no timing, rank as more forgiving than any jump.
+- Each part of a route that begins at the start is the best route to where that part ends. Ties go to fewer moves, then to the more forgiving last move, and then to the slower, weaker style.
+- A prize in the air counts if the jump lands anywhere, even in a place with no way back.
+- Ledges with no way back are grouped into one place if each can be reached from the others. Such a place doesn't change the exit code, since many levels go only one way.
+- `list` leaves out landings on the ledge that the jump began on, and jumps for a prize that can be walked to from that ledge.
+- `replay` takes any speed and strength, even one that the level doesn't list.
+- A level with an unknown field is refused.
