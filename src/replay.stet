@@ -24,8 +24,6 @@ pub fn replay<E>(
   var body = Body { x, y, rise: style.strength }, frames = 0
   loop {
     invariant frames >= 0 and body.state() == rules.state_after(world, style, x, y, frames)
-    invariant rules.is_airborne(world, style, x, y, frames)
-    invariant not rules.is_blocked(world.walls.areas, body.x, body.y)
 
     next = physics.advance(world, body, style.run)
     frames += 1

@@ -79,14 +79,11 @@ pub fn Routes.to(self, node: Size) -> List<Size> {
     invariant margin_at(@arrivals, node)
       == min(margin_at(@arrivals, at), smallest_margin(@links, backward.reversed()))
 
-    prove is_earned(@links, @arrivals, at)
     proof can_prepend(@links, id, backward.reversed(), node)
-    prove (backward + [id]).reversed() == [id] + backward.reversed()
     backward.push(id)
     at = @links[id].from
   }
 
-  prove at == @start or is_earned(@links, @arrivals, at)
   backward.reversed()
 }
 

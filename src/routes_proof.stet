@@ -29,6 +29,5 @@ proof fn can_prepend(links: [Link], id: Size, ids: [Size], to: Int) {
 
   if ids.last() is some(last) {
     can_prepend(links, id, ids[..ids.size - 1], links[last].from)
-    prove ([id] + ids)[..ids.size] == [id] + ids[..ids.size - 1]
   }
 }

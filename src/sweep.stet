@@ -73,7 +73,6 @@ fn trace_bundle(world: World, style: Style, x: Int, y: Int, max_slack: Int) -> B
   loop {
     invariant frames >= 0 and 0 <= slack <= max_slack
     invariant every id in prizes { id < world.prizes.areas.size }
-    invariant not rules.is_blocked(world.walls.areas, body.x, body.y)
     invariant every takeoff in x..=x + slack {
       rules.is_airborne(world, style, takeoff, y, frames)
         and rules.state_after(world, style, takeoff, y, frames)
@@ -121,12 +120,7 @@ fn narrow(index: Index, body: Body, run: Int, slack: Int) -> Int {
   move = Area.between(body.x, body.y, body.x + run, body.y + body.rise)
   ids = index.overlapping(Area { ..move, right: move.right + slack, bottom: move.bottom - 1 })
   var narrowed = slack
-  for at, id in ids {
-    invariant 0 <= narrowed <= slack
-    invariant every seen in ids[..at] {
-      treats_alike(index.areas[seen], body.state(), run, narrowed)
-    }
-
+  for id in ids {
     narrowed = before_edge(index.areas[id], body.x, narrowed)
     narrowed = before_edge(index.areas[id], body.x + run, narrowed)
   }

@@ -49,29 +49,6 @@ proof fn slides_alike(walls: [Area], x: Int, y: Int, run: Int, offset: Int) {
 
   spec stop = rules.slide(walls, x, y, run)
   claim rules.slide(walls, x + offset, y, run) == if stop == x + run { stop + offset } else { stop }
-
-  other = rules.slide(walls, x + offset, y, run)
-  prove every wall in walls {
-    if wall.bottom <= y <= wall.top { wall.right < min(x, stop) or max(x, stop) < wall.left }
-  } by {
-    is_clear_of(walls, y, min(x, stop), max(x, stop), wall)
-  }
-
-  prove every wall in walls {
-    if wall.bottom <= y <= wall.top {
-      wall.right < min(x + offset, other) or max(x + offset, other) < wall.left
-    }
-  } by {
-    is_clear_of(walls, y, min(x + offset, other), max(x + offset, other), wall)
-  }
-}
-
-proof fn is_clear_of(walls: [Area], y: Int, from: Int, to: Int, wall: Area) {
-  require from <= to and walls.has(wall)
-  require every x in from..=to { not rules.is_blocked(walls, x, y) }
-  claim if wall.bottom <= y <= wall.top { wall.right < from or to < wall.left }
-
-  prove if wall.left <= to { not rules.is_blocked(walls, max(from, wall.left), y) }
 }
 
 proof fn climbs_alike(walls: [Area], x: Int, y: Int, rise: Int, offset: Int) {

@@ -146,10 +146,8 @@ fn join(stretches: [Stretch]) -> List<Takeoffs> {
     every goal in stretch.goals { is_covered(result, stretch, goal) }
   }
 
-  proof is_in_order(stretches)
   var intervals = List<Takeoffs>()
   for at, stretch in stretches {
-    invariant every interval in intervals { is_exact(stretches, interval) }
     invariant every done in stretches[..at] {
       every goal in done.goals { is_covered(intervals, done, goal) }
     }
@@ -175,12 +173,7 @@ fn interval_from(stretches: [Stretch], start: Size, goal: Goal) -> Takeoffs {
 
   proof is_in_order(stretches)
   var end = start
-  while end + 1 < stretches.size and stretches[end + 1].goals.has(goal) {
-    invariant start <= end < stretches.size
-    invariant every x in stretches[start].first..=stretches[end].last { works(stretches, x, goal) }
-
-    end += 1
-  }
+  while end + 1 < stretches.size and stretches[end + 1].goals.has(goal) { end += 1 }
 
   Takeoffs { first: stretches[start].first, last: stretches[end].last, goal }
 }

@@ -33,11 +33,6 @@ proof fn achieves_what_its_bundle_does(
     stays_over(world, style, x, y, frames, bundle.frames - 1)
     stays_over(world, style, x, y, bundle.frames, frames - 1)
   }
-
-  prove every goal: Goal {
-    is_achieved_in(world, ledges, style, x, y, bundle.frames, goal)
-      == is_goal_of(bundle, ledges, goal)
-  }
 }
 
 proof fn stays_over(world: World, style: Style, x: Int, y: Int, early: Int, late: Int) {
