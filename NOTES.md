@@ -23,7 +23,7 @@ SPEC.md is a short brief. These are the answers that the program goes by until t
 - Ledges are numbered from 1, by their left ends and then upward. A ledge takes the name of the first named solid under it, in the level's order.
 - Solids with a gap too narrow to fall through make one ledge. A wall or a low ceiling cuts a ledge in two. The top of a boundary wall is a ledge like any other, so it's usually listed as unreachable.
 - Walking, and a drop that needs no timing, rank as more forgiving than any jump.
-- Each part of a route that begins at the start is the best route to where that part ends. Ties go to fewer moves, then to the more forgiving last move, and then to the slower, weaker style.
+- Each part of a route that begins at the start is the best route to where that part ends. Ties go to fewer moves, then to the more forgiving last move, then to the slower one, and then to the weaker one, whichever ledge it leaves from and whichever way it runs. A walk is the slowest of all.
 - A prize in the air counts if the jump lands anywhere, even in a place with no way back.
 - Ledges with no way back are grouped into one place if each can be reached from the others. Such a place doesn't change the exit code, since many levels go only one way.
 - `list` leaves out landings on the ledge that the jump began on, and jumps for a prize that can be walked to from that ledge.

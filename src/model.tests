@@ -67,7 +67,8 @@ pub fn fly(level: Level, from_x: Int, from_y: Int, run: Int, strength: Int) -> F
 // A ledge is known by its leftmost position.
 pub type Spot = ledge(Int, Int) | prize(Int) | fatal_prize(Int)
 
-pub data Way { from: Spot, to: Spot, margin: Int }
+// A walk has a speed and a strength of 0.
+pub data Way { from: Spot, to: Spot, margin: Int, speed: Int, strength: Int }
 
 pub const no_timing = 1000
 
@@ -91,13 +92,16 @@ pub fn ways(level: Level) -> Set<Way> {
     from = ledge_at(level, x, y)
     var walked = Set<Int>()
     add_prizes_at(level, x, y, edit walked)
-    for id in walked { found.add(Way { from, to: :prize(id), margin: no_timing }) }
+    for id in walked {
+      found.add(Way { from, to: :prize(id), margin: no_timing, speed: 0, strength: 0 })
+    }
 
     for speed in level.run_speeds {
       for run in [Int(speed), -speed] {
         for strength in level.jump_strengths.map(strength => Int(strength)) + [0] {
           for to in spots_hit(level, x, y, run, strength) {
-            found.add(Way { from, to, margin: margin_from(level, x, y, run, strength, to) })
+            margin = margin_from(level, x, y, run, strength, to)
+            found.add(Way { from, to, margin, speed, strength })
           }
         }
       }

@@ -119,7 +119,8 @@ fn is_earned(links: [Link], arrivals: [Arrival?], node: Size) -> Bool {
     and arrival.margin == min(from.margin, link.margin)
 }
 
-// Dijkstra's search. Ties go to the shorter route, and then to the more forgiving last link.
+// Dijkstra's search. Ties go to the shorter route, then to the more forgiving last link, and then
+// to the one that's listed first.
 fn search(node_count: Size, links: [Link], start: Size) -> List<Arrival?> {
   var exits = List.filled(node_count, List<Size>())
   for id, link in links { exits[link.from].push(id) }
@@ -143,7 +144,8 @@ fn search(node_count: Size, links: [Link], start: Size) -> List<Arrival?> {
 
 data Offer { node: Size, arrival: Arrival, last_margin: Int }
 
-fn is_better(a: Offer, b: Offer) -> Bool {
-  (a.arrival.margin, -a.arrival.length, a.last_margin)
-    > (b.arrival.margin, -b.arrival.length, b.last_margin)
+fn is_better(a: Offer, b: Offer) -> Bool { a.rank() > b.rank() }
+
+fn Offer.rank(self) -> (Int, Int, Int, Int) {
+  (@arrival.margin, -@arrival.length, @last_margin, -(@arrival.link else 0))
 }

@@ -12,6 +12,12 @@ test "a tie goes to the shorter route, and then to the easier last link" {
   expect Routes(3, [link(0, 1, 2), link(1, 2, 5), link(1, 2, 8), link(1, 2, 6)], 0).to(2) == [0, 2]
 }
 
+test "any other tie goes to the last link that's listed first" {
+  first_legs = [link(0, 1, 5), link(0, 2, 5)]
+  expect Routes(4, first_legs + [link(1, 3, 5), link(2, 3, 5)], 0).to(3) == [0, 2]
+  expect Routes(4, first_legs + [link(2, 3, 5), link(1, 3, 5)], 0).to(3) == [1, 2]
+}
+
 test "the check rejects a route that's missed, second best, overrated or circular" {
   links = [link(0, 1, 3), link(0, 1, 7), link(2, 2, 9)]
   start = Arrival { margin: no_risk, length: 0, link: none }

@@ -7,7 +7,7 @@ pub Style is Shown {
   fn text(self) -> Text { "run {signed(@run)}, jump {@strength}" }
 }
 
-// Every style that the speeds and strengths allow, slowest and weakest first.
+// Every style that the speeds and strengths allow, by speed, then right before left, then strength.
 pub fn all_of(run_speeds: [Int], jump_strengths: [Int]) -> List<Style> {
   runs = sorted_once(run_speeds).flat_map(speed => if speed == 0 { [0] } else { [speed, -speed] })
   strengths = sorted_once([0] + jump_strengths)

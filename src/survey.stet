@@ -30,10 +30,21 @@ fn Move.goal(self) -> Goal {
   }
 }
 
+// Of two moves that tie, the one with less effort is shown: the slower, and then the weaker.
+fn Move.effort(self) -> (Int, Int) {
+  match self {
+    :jump(jump) => (jump.style.run.abs(), jump.style.strength)
+    :walk(_, _) => (0, 0)
+  }
+}
+
 pub fn Survey.new(take course: Course) -> Survey {
   var by_ledge = List.filled(course.ledges.areas.size, List<Move>())
-  by_ledge.parallel_each((ledge, edit moves) => moves = best_moves(course, ledge))
-  moves = by_ledge.flat_map(from_one => from_one)
+  by_ledge.parallel_each((ledge, edit from_one) => from_one = best_moves(course, ledge))
+
+  // The search gives a tie to the link that's listed first.
+  var moves = by_ledge.flat_map(from_one => from_one)
+  moves.sort_by(move => move.effort())
   links = moves.map(move => Link {
     from: move.from(),
     to: node_of(course, move.goal()),
@@ -84,7 +95,10 @@ fn best_moves(course: Course, from: Size) -> List<Move> {
   for jump in course.jumps_from(from) {
     move = Move.jump(jump)
     edit kept = best.get_or_insert(jump.goal, move)
-    if move.margin() > kept.margin() { kept = move }
+    if move.margin() > kept.margin()
+        or move.margin() == kept.margin() and move.effort() < kept.effort() {
+      kept = move
+    }
   }
 
   best.values()
