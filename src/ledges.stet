@@ -1,21 +1,73 @@
 // A ledge is an unbroken row of positions at which the hero can stand. Solids that touch, or that
 // have a gap too narrow to fall through, make one ledge. A wall or a low ceiling cuts one in two.
+part ledges_proof
+
 import ./area { Area }
 import ./index { Index }
+import ./rules
 import ./world { World }
+
+// Whether these are all the ledges, with no place on two of them.
+pub spec fn are_all(walls: [Area], ledges: [Area]) -> Bool {
+  (every ledge in ledges { rules.is_ledge(walls, ledge) })
+    and (every x: Int, y: Int {
+      if rules.can_stand(walls, x, y) {
+        any ledge in ledges { ledge.has(x, y) }
+      }
+    })
+    and are_apart(ledges)
+}
+
+pub spec fn are_apart(areas: [Area]) -> Bool {
+  every late in 0..areas.size {
+    every early in 0..late { not areas[early].overlaps(areas[late]) }
+  }
+}
 
 // Returns every ledge as an area that's one position high. Ids go from left to right, then upward.
 pub fn find_all(world: World) -> Index {
+  claim are_all(world.walls.areas, result.areas)
+  claim every id in 1..result.areas.size {
+    (result.areas[id - 1].left, result.areas[id - 1].bottom)
+      <= (result.areas[id].left, result.areas[id].bottom)
+  }
+
   var ledges = List<Area>()
-  for surface in surfaces(world.walls.areas) { ledges.append(open_parts(world.walls, surface)) }
+  rows = surfaces(world.walls.areas)
+  for at, surface in rows {
+    invariant every ledge in ledges { rules.is_ledge(world.walls.areas, ledge) }
+    invariant every ledge in ledges {
+      any row in rows[..at] { row.contains(ledge) }
+    }
+
+    invariant are_apart(ledges)
+    invariant every row in rows[..at] { is_filled(world.walls.areas, row, row.right + 1, ledges) }
+
+    ledges.append(open_parts(world.walls, surface))
+  }
+
   ledges.sort_by(ledge => (ledge.left, ledge.bottom))
   Index(ledges)
 }
 
 // The rows just above the walls, joined where they meet.
 fn surfaces(walls: [Area]) -> List<Area> {
+  claim every row in result { is_supported(walls, row) }
+  claim every wall in walls { is_topped(wall, result) }
+  claim are_in_order(result)
+
   var joined = List<Area>()
-  for wall in walls.sorted_by(wall => (wall.top, wall.left)) {
+  sorted = walls.sorted_by(wall => (wall.top, wall.left))
+  for at, wall in sorted {
+    invariant every row in joined { is_supported(walls, row) }
+    invariant every done in sorted[..at] { is_topped(done, joined) }
+    invariant are_in_order(joined)
+    invariant if joined.last() is some(last) {
+      every next in sorted[at..] {
+        last.top < next.top + 1 or last.top == next.top + 1 and last.left <= next.left
+      }
+    }
+
     row = Area.between(wall.left, wall.top + 1, wall.right, wall.top + 1)
     if edit joined.last() is some(last) and last.top == row.top and row.left <= last.right + 1 {
       last = last.hull(row)
@@ -29,8 +81,26 @@ fn surfaces(walls: [Area]) -> List<Area> {
 
 // The parts of a row that no wall covers.
 fn open_parts(walls: Index, row: Area) -> List<Area> {
+  proved require row.bottom == row.top
+  claim every part in result { is_open_part(walls.areas, row, part) }
+  claim is_filled(walls.areas, row, row.right + 1, result)
+  claim are_apart(result)
+
   var parts = List<Area>(), left = row.left
-  for wall in walls.overlapping(row).map(id => walls.areas[id]).sorted_by(wall => wall.left) {
+  covers = walls.overlapping(row).map(id => walls.areas[id]).sorted_by(wall => wall.left)
+  prove every wall in covers { walls.areas.has(wall) and wall.overlaps(row) }
+  prove every wall in walls.areas {
+    if wall.overlaps(row) { covers.has(wall) }
+  }
+
+  for at, wall in covers {
+    invariant left == row.left
+      or left > row.left and rules.is_blocked(walls.areas, left - 1, row.top)
+    invariant every done in covers[..at] { done.right < left }
+    invariant every part in parts { is_open_part(walls.areas, row, part) and part.right < left }
+    invariant is_filled(walls.areas, row, left, parts)
+    invariant are_apart(parts)
+
     if left < wall.left { parts.push(Area { ..row, left, right: wall.left - 1 }) }
     left = max(left, wall.right + 1)
   }

@@ -15,6 +15,8 @@ pub fn is_blocked(world: World, x: Int, y: Int) -> Bool {
 }
 
 pub fn can_stand(world: World, x: Int, y: Int) -> Bool {
+  claim result == rules.can_stand(world.walls.areas, x, y)
+
   not is_blocked(world, x, y) and is_blocked(world, x, y - 1)
 }
 

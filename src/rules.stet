@@ -12,6 +12,18 @@ pub spec fn is_blocked(walls: [Area], x: Int, y: Int) -> Bool {
   }
 }
 
+pub spec fn can_stand(walls: [Area], x: Int, y: Int) -> Bool {
+  not is_blocked(walls, x, y) and is_blocked(walls, x, y - 1)
+}
+
+// Whether an area is a row of places to stand that couldn't be any longer.
+pub spec fn is_ledge(walls: [Area], area: Area) -> Bool {
+  area.bottom == area.top
+    and (every x in area.left..=area.right { can_stand(walls, x, area.top) })
+    and not can_stand(walls, area.left - 1, area.top)
+    and not can_stand(walls, area.right + 1, area.top)
+}
+
 // The x at which the hero stops when it tries to move sideways.
 pub spec fn slide(walls: [Area], x: Int, y: Int, distance: Int) -> Int {
   decreases max(distance, -distance)
