@@ -4,6 +4,7 @@ import ./index { Index }
 import ./ledges
 import ./level { Level }
 import ./routes { no_risk }
+import ./rules
 import ./style { Style }
 import ./takeoffs { Goal }
 import ./world { World }
@@ -15,6 +16,12 @@ pub type Course {
   pub readonly styles: List<Style>,
   pub readonly start: Size,  // The id of the ledge that the hero starts on.
 }
+  claim @world.is_of(@level)
+  claim ledges.are_all(@world.walls.areas, @ledges.areas)
+  claim every other: Style {
+    @styles.has(other) == style.is_allowed(@level.run_speeds, @level.jump_strengths, other)
+  }
+  claim @start < @ledges.areas.size and @ledges.areas[@start].has(@level.start.x, @level.start.y)
 
 // Taking off in this style from any x in first..=last achieves the goal.
 pub data Jump { from: Size, style: Style, first: Int, last: Int, goal: Goal, needs_timing: Bool }
@@ -36,15 +43,18 @@ pub BadStart is Shown {
 }
 
 pub fn Course.new(take level: Level) -> Course {
+  claim if succeeds { result.level == old level }
+
+  // A level is only refused if the hero can't stand at its start.
+  claim succeeds
+    == rules.can_stand(World(old level).walls.areas, (old level).start.x, (old level).start.y)
+
   world = World(level)
   all_ledges = ledges.find_all(world)
   spot = Area.at(level.start.x, level.start.y)
   if not world.walls.overlapping(spot).is_empty() { fail BadStart.inside_a_solid }
   start = all_ledges.overlapping(spot).first() else fail BadStart.in_the_air
-  styles = style.all_of(
-    level.run_speeds.map(speed => Int(speed)),
-    level.jump_strengths.map(strength => Int(strength)),
-  )
+  styles = style.all_of(level.run_speeds, level.jump_strengths)
   Course { level, world, ledges: all_ledges, styles, start }
 }
 

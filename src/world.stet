@@ -14,12 +14,36 @@ pub type World {
   claim every wall in @walls.areas { @lowest <= wall.bottom }
   claim every prize in @prizes.areas { @lowest <= prize.bottom }
 
+// Whether this is the world of that level.
+pub spec fn World.is_of(self, level: Level) -> Bool {
+  hero = level.hero
+  @gravity == level.gravity
+    and @walls.areas.size == level.solids.size
+    and @prizes.areas.size == level.prizes.size
+    and (every id, solid in level.solids {
+      is_grown(@walls.areas[id], hero, solid.x, solid.y, solid.width, solid.height)
+    })
+    and (every id, prize in level.prizes {
+      is_grown(@prizes.areas[id], hero, prize.x, prize.y, prize.width, prize.height)
+    })
+    and (@lowest == level.start.y
+      or any area in @walls.areas + @prizes.areas { @lowest == area.bottom })
+}
+
+// Whether an area has just the positions at which the hero overlaps a rectangle. Sharing an edge
+// with it doesn't count.
+pub spec fn is_grown(area: Area, hero: Hero, x: Int, y: Int, width: Int, height: Int) -> Bool {
+  every hero_x: Int, hero_y: Int {
+    area.has(hero_x, hero_y)
+      == (hero_x < x + width
+        and x < hero_x + hero.width
+        and hero_y < y + height
+        and y < hero_y + hero.height)
+  }
+}
+
 pub fn World.new(level: Level) -> World {
-  claim result.gravity == level.gravity
-  claim result.walls.areas
-    == level.solids.map(solid => grown(level.hero, solid.x, solid.y, solid.width, solid.height))
-  claim result.prizes.areas
-    == level.prizes.map(prize => grown(level.hero, prize.x, prize.y, prize.width, prize.height))
+  claim result.is_of(level)
 
   hero = level.hero
   walls = level.solids.map(solid => grown(hero, solid.x, solid.y, solid.width, solid.height))
@@ -30,15 +54,8 @@ pub fn World.new(level: Level) -> World {
   World { walls: Index(walls), prizes: Index(prizes), gravity: level.gravity, lowest }
 }
 
-// The positions at which the hero overlaps a rectangle. Sharing an edge with it doesn't count.
 fn grown(hero: Hero, x: Int, y: Int, width: Positive, height: Positive) -> Area {
-  claim every hero_x: Int, hero_y: Int {
-    (result.left <= hero_x <= result.right and result.bottom <= hero_y <= result.top)
-      == (hero_x < x + width
-        and x < hero_x + hero.width
-        and hero_y < y + height
-        and y < hero_y + hero.height)
-  }
+  claim is_grown(result, hero, x, y, width, height)
 
   Area {
     left: x - hero.width + 1,
