@@ -28,7 +28,54 @@ pub data Jump { from: Size, style: Style, first: Int, last: Int, goal: Goal, nee
 
 // How forgiving the jump is: the number of positions that it works from.
 pub fn Jump.margin(self) -> Int {
+  claim result == @rating()
+
   if @needs_timing { @last - @first + 1 } else { no_risk }
+}
+
+// The margin, for claims.
+pub spec fn Jump.rating(self) -> Int {
+  if @needs_timing { @last - @first + 1 } else { no_risk }
+}
+
+// Whether taking off from this x of a ledge achieves a goal, by the rules of motion.
+pub spec fn Course.works(self, from: Size, style: Style, x: Int, goal: Goal) -> Bool {
+  @ledges.areas.get(from) is some(ledge)
+    and ledge.left <= x <= ledge.right
+    and takeoffs.achieves(@world, @ledges.areas, style, x, ledge.top, goal)
+}
+
+// Whether a jump is in one of the level's styles, works from all of its positions, and says truly
+// whether it needs timing. It may be any part of a longer interval, down to one position.
+pub spec fn Course.allows(self, jump: Jump) -> Bool {
+  style.is_allowed(@level.run_speeds, @level.jump_strengths, jump.style)
+    and jump.first <= jump.last
+    and (every x in jump.first..=jump.last { @works(jump.from, jump.style, x, jump.goal) })
+    and @ledges.areas.get(jump.from) is some(ledge)
+    and jump.needs_timing != has_last_stride(ledge, jump.style, jump.first, jump.last)
+}
+
+// Whether there's no jump to time, and first..=last has each position that's a stride from the
+// edge.
+pub spec fn has_last_stride(ledge: Area, style: Style, first: Int, last: Int) -> Bool {
+  style.strength == 0 and every x in ledge.left..=ledge.right {
+    ledge.left <= x + style.run <= ledge.right or first <= x <= last
+  }
+}
+
+// Whether the hero touches a prize somewhere along a ledge.
+pub spec fn Course.can_walk(self, from: Size, prize: Size) -> Bool {
+  @ledges.areas.get(from) is some(ledge)
+    and @world.prizes.areas.get(prize) is some(area)
+    and any x in ledge.left..=ledge.right { area.has(x, ledge.top) }
+}
+
+// Whether walking along a ledge does as well as a jump for this goal.
+pub spec fn Course.needs_no_jump(self, from: Size, goal: Goal) -> Bool {
+  match goal {
+    :ledge(id) => id == from
+    :prize(id) | :fatal_prize(id) => @can_walk(from, id)
+  }
 }
 
 pub type BadStart = inside_a_solid | in_the_air
@@ -64,25 +111,104 @@ pub fn Course.prize_ids(self) -> List<Size> { List.filled_by(@level.prizes.size,
 
 // The ids of the prizes that the hero touches by walking along a ledge.
 pub fn Course.prizes_on(self, ledge: Size) -> List<Size> {
-  @world.prizes.overlapping(@ledges.areas[ledge]).sorted()
+  claim every id: Size { result.has(id) == @can_walk(ledge, id) }
+
+  row = @ledges.areas[ledge]
+  prove every area in @world.prizes.areas {
+    if area.overlaps(row) { area.has(max(area.left, row.left), row.top) }
+  }
+
+  @world.prizes.overlapping(row).sorted()
 }
 
 // Every jump from a ledge that achieves something that walking along it doesn't.
 pub fn Course.jumps_from(self, from: Size) -> List<Jump> {
-  ledge = @ledges.areas[from]
+  // Each works, is rated truly, and misses from one unit outside its interval.
+  claim every jump in result { jump.from == from and @allows(jump) and @is_widest(jump) }
+
+  // No jump is left out, unless walking does as well.
+  claim every jump: Jump {
+    if jump.from == from and @allows(jump) and not @needs_no_jump(from, jump.goal) {
+      is_listed(jump, result)
+    }
+  }
+
   walked = Set.of(@prizes_on(from))
   var jumps = List<Jump>()
-  for style in @styles {
-    for interval in takeoffs.find_all(@world, @ledges, ledge, style) {
-      takeoffs.Takeoffs { first, last, goal } = interval
-      is_new = match goal {
-        :ledge(id) => id != from
-        :prize(id) | :fatal_prize(id) => not walked.has(id)
+  for at, style in @styles {
+    invariant every jump in jumps { jump.from == from and @allows(jump) and @is_widest(jump) }
+    invariant every jump: Jump {
+      if jump.from == from
+          and @allows(jump)
+          and not @needs_no_jump(from, jump.goal)
+          and @styles[..at].has(jump.style) {
+        is_listed(jump, jumps)
       }
+    }
 
-      if is_new {
-        needs_timing = not is_sure_drop(ledge, style, first, last)
-        jumps.push(Jump { from, style, first, last, goal, needs_timing })
+    jumps.append(@jumps_in(style, from).filter(jump => match jump.goal {
+      :ledge(id) => id != from
+      :prize(id) | :fatal_prize(id) => not walked.has(id)
+    }))
+  }
+
+  jumps
+}
+
+pub spec fn Course.is_widest(self, jump: Jump) -> Bool {
+  not @works(jump.from, jump.style, jump.first - 1, jump.goal)
+    and not @works(jump.from, jump.style, jump.last + 1, jump.goal)
+}
+
+// Whether a jump is part of one of these, which is rated at least as forgiving.
+pub spec fn is_listed(jump: Jump, jumps: [Jump]) -> Bool {
+  any wider in jumps { is_part_of(jump, wider) }
+}
+
+pub spec fn is_part_of(jump: Jump, wider: Jump) -> Bool {
+  wider.from == jump.from
+    and wider.style == jump.style
+    and wider.goal == jump.goal
+    and wider.first <= jump.first
+    and jump.last <= wider.last
+    and (jump.needs_timing or not wider.needs_timing)
+}
+
+fn Course.jumps_in(self, style: Style, from: Size) -> List<Jump> {
+  proved require @styles.has(style)
+  claim every jump in result { jump.from == from and @allows(jump) and @is_widest(jump) }
+  claim every jump: Jump {
+    if jump.from == from and jump.style == style and @allows(jump) { is_listed(jump, result) }
+  }
+
+  ledge = @ledges.areas[from]
+  jumps = takeoffs.find_all(@world, @ledges, ledge, style).map(interval => {
+    takeoffs.Takeoffs { first, last, goal } = interval
+    Jump {
+      from,
+      style,
+      first,
+      last,
+      goal,
+      needs_timing: not is_sure_drop(ledge, style, first, last),
+    }
+  })
+
+  prove every jump in jumps {
+    jump.from == from and jump.style == style and @allows(jump) and @is_widest(jump)
+  }
+
+  prove every jump: Jump {
+    if jump.from == from and jump.style == style and @allows(jump) { is_listed(jump, jumps) }
+  } by {
+    prove @works(from, style, jump.first, jump.goal)
+    prove any wider in jumps {
+      wider.goal == jump.goal and wider.first <= jump.first <= wider.last
+    }
+
+    prove every wider in jumps {
+      if wider.goal == jump.goal and wider.first <= jump.first <= wider.last {
+        is_part_of(jump, wider)
       }
     }
   }
@@ -93,6 +219,10 @@ pub fn Course.jumps_from(self, from: Size) -> List<Jump> {
 // A hero who just keeps running leaves a ledge from somewhere in its last stride. If all of those
 // positions work, there's nothing for the player to get wrong.
 fn is_sure_drop(ledge: Area, style: Style, first: Int, last: Int) -> Bool {
+  proved require ledge.left <= first <= last <= ledge.right
+    and (style.run != 0 or style.strength != 0)
+  claim result == has_last_stride(ledge, style, first, last)
+
   if style.strength != 0 { return false }
   if style.run > 0 {
     last == ledge.right and first <= max(ledge.left, ledge.right - style.run + 1)
