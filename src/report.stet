@@ -1,7 +1,8 @@
 // What the check and route commands print.
+import ./chain { Move }
 import ./course { Course }
 import ./routes { no_risk }
-import ./survey { Move, Survey }
+import ./survey { Survey }
 import ./takeoffs { Goal }
 import ./traps
 import ./wording

@@ -1,38 +1,16 @@
 // Where the hero can get to from the start, and by which jumps.
 import graph
-import ./course { Course, Jump }
-import ./routes { Link, Routes, no_risk }
+import ./chain { Move }
+import ./course { Course }
+import ./routes { Link, Routes }
 import ./takeoffs { Goal }
-
-pub type Move = jump(Jump) | walk(from: Size, prize: Size)
 
 // Each goal is a node of the routes' graph, where a ledge keeps its id. Each move is a link.
 pub type Survey { pub readonly course: Course, moves: List<Move>, routes: Routes }
 
-pub fn Move.margin(self) -> Int {
-  match self {
-    :jump(jump) => jump.margin()
-    :walk(_, _) => no_risk
-  }
-}
-
-pub fn Move.from(self) -> Size {
-  match self {
-    :jump(jump) => jump.from
-    :walk(from, _) => from
-  }
-}
-
-fn Move.goal(self) -> Goal {
-  match self {
-    :jump(jump) => jump.goal
-    :walk(_, prize) => :prize(prize)
-  }
-}
-
 // Of two moves that tie, the one with less effort is shown: the slower, and then the weaker.
-fn Move.effort(self) -> (Int, Int) {
-  match self {
+fn effort(move: Move) -> (Int, Int) {
+  match move {
     :jump(jump) => (jump.style.run.abs(), jump.style.strength)
     :walk(_, _) => (0, 0)
   }
@@ -44,7 +22,7 @@ pub fn Survey.new(take course: Course) -> Survey {
 
   // The search gives a tie to the link that's listed first.
   var moves = by_ledge.flat_map(from_one => from_one)
-  moves.sort_by(move => move.effort())
+  moves.sort_by(move => effort(move))
   links = moves.map(move => Link {
     from: move.from(),
     to: node_of(course, move.goal()),
@@ -96,7 +74,7 @@ fn best_moves(course: Course, from: Size) -> List<Move> {
     move = Move.jump(jump)
     edit kept = best.get_or_insert(jump.goal, move)
     if move.margin() > kept.margin()
-        or move.margin() == kept.margin() and move.effort() < kept.effort() {
+        or move.margin() == kept.margin() and effort(move) < effort(kept) {
       kept = move
     }
   }

@@ -30,7 +30,7 @@ pub spec fn achieves(
   }
 }
 
-spec fn is_achieved_in(
+pub spec fn is_achieved_in(
   world: World,
   ledges: [Area],
   style: Style,
