@@ -31,6 +31,13 @@ pub spec fn smallest_margin(links: [Link], ids: [Size]) -> Int {
   min(smallest_margin(links, ids[..ids.size - 1]), links.get(id)?.margin else no_risk)
 }
 
+// The ids of any number of links, which a List couldn't hold.
+pub spec data Trail { ids: List<Size> }
+
+pub spec fn is_joined(links: [Link], from: Int, to: Int) -> Bool {
+  any trail: Trail { is_route(links, trail.ids, from, to) }
+}
+
 pub fn Routes.new(node_count: Size, take links: List<Link>, start: Size) -> Routes {
   claim result.links == old links and result.start == start
 
@@ -40,39 +47,30 @@ pub fn Routes.new(node_count: Size, take links: List<Link>, start: Size) -> Rout
 }
 
 pub fn Routes.reaches(self, node: Size) -> Bool {
-  claim if not result {
-    every ids: List<Size> { not is_route(@links, ids, @start, node) }
-  }
+  claim result == is_joined(@links, @start, node)
 
-  prove every ids: List<Size> {
-    if is_route(@links, ids, @start, node) { @arrivals.get(node) is some(some(_)) }
-  } by {
-    is_never_beaten(@links, @start, @arrivals, ids, node)
-  }
-
+  proof arrives_if_joined(@links, @start, @arrivals, node)
   @arrivals[node] is not none
+}
+
+// Whether some route to a node has this as its smallest margin, and none has a larger one.
+pub spec fn Routes.is_best(self, node: Int, margin: Int) -> Bool {
+  (any trail: Trail {
+    is_route(@links, trail.ids, @start, node) and smallest_margin(@links, trail.ids) == margin
+  })
+    and every trail: Trail {
+      if is_route(@links, trail.ids, @start, node) { smallest_margin(@links, trail.ids) <= margin }
+    }
 }
 
 // Returns the ids of the links of the best route. Each part of it that begins at the start is the
 // best route to where that part ends.
 pub fn Routes.to(self, node: Size) -> List<Size> {
-  require @reaches(node)
+  require node < @arrivals.size and @reaches(node)
   claim is_route(@links, result, @start, node)
-  claim smallest_margin(@links, result) == @margin_to(node)
-  claim every ids: List<Size> {
-    if is_route(@links, ids, @start, node) {
-      smallest_margin(@links, ids) <= smallest_margin(@links, result)
-    }
-  }
+  claim @is_best(node, smallest_margin(@links, result))
 
-  prove every ids: List<Size> {
-    if is_route(@links, ids, @start, node) {
-      smallest_margin(@links, ids) <= margin_at(@arrivals, node)
-    }
-  } by {
-    is_never_beaten(@links, @start, @arrivals, ids, node)
-  }
-
+  proof has_best_margin(self, node)
   var backward = List<Size>(), at = node
   while @last_link(at) is some(id) {
     invariant is_route(@links, backward.reversed(), at, node)
@@ -89,8 +87,10 @@ pub fn Routes.to(self, node: Size) -> List<Size> {
 
 // The smallest margin on the best route.
 pub fn Routes.margin_to(self, node: Size) -> Int {
-  require @reaches(node)
+  require node < @arrivals.size and @reaches(node)
+  claim @is_best(node, result)
 
+  proof has_best_margin(self, node)
   @arrivals[node]?.margin else panic("a node that's reached has an arrival")
 }
 

@@ -18,6 +18,69 @@ proof fn is_never_beaten(
   }
 }
 
+// The links that the arrivals give for a node, from the start.
+spec fn traced(links: [Link], arrivals: [Arrival?], node: Size) -> [Size] {
+  decreases if arrivals.get(node) is some(some(arrival)) { max(arrival.length, 0) } else { 0 }
+
+  some(some(arrival)) = arrivals.get(node) else return []
+  id = arrival.link else return []
+  link = links.get(id) else return []
+  some(some(before)) = arrivals.get(link.from) else return []
+  if 0 <= before.length < arrival.length { traced(links, arrivals, link.from) + [id] } else { [] }
+}
+
+proof fn is_traced(links: [Link], start: Size, arrivals: [Arrival?], node: Size) {
+  decreases if arrivals.get(node) is some(some(arrival)) { max(arrival.length, 0) } else { 0 }
+  require is_settled(links, start, arrivals) and arrivals.get(node) is some(some(_))
+  claim is_route(links, traced(links, arrivals, node), start, node)
+  claim smallest_margin(links, traced(links, arrivals, node)) == margin_at(arrivals, node)
+
+  if node != start and arrivals.get(node) is some(some(arrival)) and arrival.link is some(id) {
+    is_traced(links, start, arrivals, links[id].from)
+  }
+}
+
+pub proof fn is_a_trail(links: [Link], ids: [Size], from: Int, to: Int) {
+  require is_route(links, ids, from, to)
+  claim is_joined(links, from, to)
+
+  prove is_route(links, Trail { ids }.ids, from, to)
+}
+
+proof fn arrives_if_joined(links: [Link], start: Size, arrivals: [Arrival?], node: Size) {
+  require is_settled(links, start, arrivals)
+  claim (arrivals.get(node) is some(some(_))) == is_joined(links, start, node)
+
+  prove every trail: Trail {
+    if is_route(links, trail.ids, start, node) { arrivals.get(node) is some(some(_)) }
+  } by {
+    is_never_beaten(links, start, arrivals, trail.ids, node)
+  }
+
+  if arrivals.get(node) is some(some(_)) {
+    is_traced(links, start, arrivals, node)
+    is_a_trail(links, traced(links, arrivals, node), start, node)
+  }
+}
+
+proof fn has_best_margin(routes: Routes, node: Size) {
+  require is_joined(routes.links, routes.start, node)
+  claim routes.is_best(node, margin_at(routes.arrivals, node))
+
+  arrives_if_joined(routes.links, routes.start, routes.arrivals, node)
+  spec best = Trail { ids: traced(routes.links, routes.arrivals, node) }
+  is_traced(routes.links, routes.start, routes.arrivals, node)
+  prove is_route(routes.links, best.ids, routes.start, node)
+    and smallest_margin(routes.links, best.ids) == margin_at(routes.arrivals, node)
+  prove every trail: Trail {
+    if is_route(routes.links, trail.ids, routes.start, node) {
+      smallest_margin(routes.links, trail.ids) <= margin_at(routes.arrivals, node)
+    }
+  } by {
+    is_never_beaten(routes.links, routes.start, routes.arrivals, trail.ids, node)
+  }
+}
+
 spec fn margin_at(arrivals: [Arrival?], node: Size) -> Int {
   if arrivals.get(node) is some(some(arrival)) { arrival.margin } else { 0 }
 }

@@ -1,6 +1,5 @@
 import ./level { Hero, Level, Prize }
 import ./model { Spot }
-import ./routes { no_risk }
 import ./samples { level_of, prize, random_level, solid }
 
 fn spot_of(course: Course, goal: Goal) -> Spot {
