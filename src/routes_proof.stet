@@ -85,7 +85,7 @@ spec fn margin_at(arrivals: [Arrival?], node: Size) -> Int {
   if arrivals.get(node) is some(some(arrival)) { arrival.margin } else { 0 }
 }
 
-proof fn can_prepend(links: [Link], id: Size, ids: [Size], to: Int) {
+pub proof fn can_prepend(links: [Link], id: Size, ids: [Size], to: Int) {
   require id < links.size and is_route(links, ids, links[id].to, to)
   claim is_route(links, [id] + ids, links[id].from, to)
   claim smallest_margin(links, [id] + ids) == min(links[id].margin, smallest_margin(links, ids))
