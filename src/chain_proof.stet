@@ -21,6 +21,30 @@ pub proof fn can_go_on(course: Course, from: Size, move: Move) {
   }
 }
 
+pub proof fn joins_up(course: Course, from: Size, via: Size, to: Goal) {
+  claim if can_reach(course, from, :ledge(via)) and can_reach(course, via, to) {
+    can_reach(course, from, to)
+  }
+
+  prove every chain: Chain {
+    if can_reach(course, from, :ledge(via)) and leads(course, chain.moves, via, to) {
+      can_reach(course, from, to)
+    }
+  } by {
+    can_follow(course, from, chain.moves, via, to)
+  }
+}
+
+proof fn can_follow(course: Course, from: Size, moves: [Move], via: Size, to: Goal) {
+  require can_reach(course, from, :ledge(via)) and leads(course, moves, via, to)
+  claim can_reach(course, from, to)
+
+  if moves.last() is some(last) {
+    can_follow(course, from, moves[..moves.size - 1], via, :ledge(last.from()))
+    can_go_on(course, from, last)
+  }
+}
+
 proof fn is_on_a_ledge(course: Course, x: Int, y: Int) {
   require rules.can_stand(course.world.walls.areas, x, y)
   claim any ledge in course.ledges.areas { ledge.has(x, y) }

@@ -1,17 +1,19 @@
 // Where the hero can get to from the start, and by which jumps.
 part survey_proof
 
-import graph
 import ./chain { Chain, Move, can_go_on, can_reach, hardest, is_a_witness, is_playable, leads }
 import ./course { Course, Jump, is_listed, is_part_of }
+import ./reach { Reach }
 import ./routes { Link, Routes, Trail, is_joined, is_route, no_risk, smallest_margin }
 import ./rules
 import ./takeoffs { Goal }
 
 // Each goal is a node of the routes' graph, where a ledge keeps its id. Each move is a link.
-pub type Survey { pub readonly course: Course, moves: List<Move>, routes: Routes }
+pub type Survey { pub readonly course: Course, moves: List<Move>, routes: Routes, reach: Reach }
   claim @routes.start == @course.start and are_links_of(@course, @moves, @routes.links)
   claim are_enough(@course, @moves)
+  claim @reach.links == @routes.links
+    and @reach.node_count == @course.ledges.areas.size + 2 * @course.level.prizes.size
 
 // Whether a goal is the level's, and isn't to die for a prize that can be had safely.
 pub spec fn is_reported(course: Course, from: Size, goal: Goal) -> Bool {
@@ -43,8 +45,9 @@ pub fn Survey.new(take course: Course) -> Survey {
     margin: move.margin(),
   })
 
+  reach = Reach(node_count(course), links)
   routes = Routes(node_count(course), links, course.start)
-  Survey { course, moves, routes }
+  Survey { course, moves, routes, reach }
 }
 
 pub fn Survey.reaches(self, goal: Goal) -> Bool {
@@ -97,13 +100,53 @@ pub fn Survey.route_to(self, goal: Goal) -> List<Move> {
   ids.map(id => @moves[id])
 }
 
-// Which nodes lead to which, whether or not the hero can get to them.
-pub fn Survey.as_graph(self) -> graph.Graph {
-  edges = @routes.links.map(link => (Int(link.from), Int(link.to)))
-  graph.Graph.from_edges(node_count(@course), edges) else panic("every link joins two nodes")
+// A place is a group of ledges that can all be reached from each other.
+pub data Place {
+  ledges: List<Size>,
+  has_prize: List<Bool>,  // For each prize, whether it can be reached from here.
 }
 
-pub fn Survey.node(self, goal: Goal) -> Size { node_of(@course, goal) }
+pub spec fn is_same_place(course: Course, ledge: Size, other: Size) -> Bool {
+  other < course.ledges.areas.size
+    and can_reach(course, ledge, :ledge(other))
+    and can_reach(course, other, :ledge(ledge))
+}
+
+pub fn Survey.place_of(self, ledge: Size) -> Place {
+  require ledge < @course.ledges.areas.size
+  claim every other: Size {
+    result.ledges.has(other) == is_same_place(@course, ledge, other)
+  }
+
+  claim result.has_prize.size == @course.level.prizes.size
+  claim every id, has_it in result.has_prize { has_it == can_reach(@course, ledge, :prize(id)) }
+
+  outlook = @reach.from(ledge)
+  prove every other in 0..@course.ledges.areas.size {
+    outlook.is_near[other] == is_same_place(@course, ledge, other)
+  } by {
+    joins_what_chains_do(@course, @moves, @routes.links, ledge, :ledge(other))
+    joins_what_chains_do(@course, @moves, @routes.links, other, :ledge(ledge))
+  }
+
+  prove every id in 0..@course.level.prizes.size {
+    outlook.is_ahead[node_for(@course, :prize(id))] == can_reach(@course, ledge, :prize(id))
+  } by {
+    joins_what_chains_do(@course, @moves, @routes.links, ledge, :prize(id))
+  }
+
+  var ledges = List<Size>()
+  for other in 0..@course.ledges.areas.size {
+    invariant every id: Size { ledges.has(id) == (id < other and outlook.is_near[id]) }
+
+    if outlook.is_near[other] { ledges.push(other) }
+  }
+
+  has_prize = List.filled_by(@course.level.prizes.size, id => outlook.is_ahead[@node(:prize(id))])
+  Place { ledges, has_prize }
+}
+
+fn Survey.node(self, goal: Goal) -> Size { node_of(@course, goal) }
 
 // They're in order of effort, since the search gives a tie to the link that's listed first.
 fn all_best_moves(course: Course) -> List<Move> {

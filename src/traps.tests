@@ -1,4 +1,3 @@
-import ./course { Course }
 import ./model { Spot }
 import ./samples { level_of, prize, random_level, solid }
 
