@@ -81,14 +81,9 @@ fn print_replay(course: Course, takeoff: Takeoff) {
   }
 
   Console.print("frame 0: x {x}, y {y}")
-  var has_touched = List.filled(course.level.prizes.size, false)
   ending = replay.replay(world, Style { run, strength: jump }, x, y, (frame, body, prizes) => {
     var line = "frame {frame}: x {body.x}, y {body.y}"
-    for id in prizes.sorted() {
-      if not has_touched[id] { line.add(", touches {wording.prize(course, id)}") }
-      has_touched[id] = true
-    }
-
+    for id in prizes { line.add(", touches {wording.prize(course, id)}") }
     Console.print(line)
   })
 

@@ -2,7 +2,14 @@
 // rectangles, one unit at a time, and calls none of the program's code.
 import ./level { Level }
 
-pub data Flight { path: List<(Int, Int)>, has_landed: Bool, prizes: Set<Int> }
+// `path` has the position after each frame, and `first_touches` the frame in which each prize is
+// first touched.
+pub data Flight {
+  path: List<(Int, Int)>,
+  has_landed: Bool,
+  prizes: Set<Int>,
+  first_touches: Map<Int, Int>,
+}
 
 fn overlaps(from: Int, size: Int, other_from: Int, other_size: Int) -> Bool {
   max(from, other_from) < min(from + size, other_from + other_size)
@@ -40,11 +47,16 @@ pub fn footholds(level: Level) -> List<(Int, Int)> {
   found
 }
 
+fn has_fallen_out(level: Level, y: Int) -> Bool {
+  head = y + level.hero.height
+  level.solids.all(solid => head <= solid.y) and level.prizes.all(prize => head <= prize.y)
+}
+
 pub fn fly(level: Level, from_x: Int, from_y: Int, run: Int, strength: Int) -> Flight {
   var x = from_x, y = from_y, rise = strength
-  var flight = Flight { path: [], has_landed: false, prizes: Set() }
+  var flight = Flight { path: [], has_landed: false, prizes: Set(), first_touches: Map() }
   add_prizes_at(level, x, y, edit flight.prizes)
-  while not flight.has_landed and y > -30 {
+  while not flight.has_landed and not has_fallen_out(level, y) {
     for _ in 0..run.abs() {
       if not hits_solid(level, x + run.sign(), y) { x += run.sign() }
       add_prizes_at(level, x, y, edit flight.prizes)
@@ -58,6 +70,7 @@ pub fn fly(level: Level, from_x: Int, from_y: Int, run: Int, strength: Int) -> F
 
     rise = (if is_bumped { 0 } else { rise }) - level.gravity
     flight.path.push((x, y))
+    for id in flight.prizes { _ = flight.first_touches.get_or_insert(id, flight.path.size) }
     flight.has_landed = can_stand(level, x, y)
   }
 

@@ -3,13 +3,19 @@ import ./model
 import ./samples { level_of, random_level, solid }
 
 fn flight_of(level: Level, x: Int, y: Int, style: Style) -> model.Flight {
-  var path = List<(Int, Int)>(), prizes = Set<Int>()
-  ending = replay(World(level), style, x, y, (_, body, touched) => {
+  var path = List<(Int, Int)>(), first_touches = Map<Int, Int>()
+  ending = replay(World(level), style, x, y, (frame, body, touched) => {
     path.push((body.x, body.y))
-    for id in touched { prizes.add(id) }
+    expect frame == path.size and touched.is_sorted()
+    for id in touched { expect first_touches.put(id, frame) is none }
   })
 
-  model.Flight { path, has_landed: ending.has_landed, prizes }
+  model.Flight {
+    path,
+    has_landed: ending.has_landed,
+    prizes: Set.of(first_touches.keys()),
+    first_touches,
+  }
 }
 
 const jump = Style { run: 2, strength: 3 }
@@ -41,13 +47,6 @@ test "agrees with the model" (seed: u64, run: i8, strength: u8) {
   level = random_level(seed)
   style = Style { run: run % 7, strength: strength % 7 }
   for (x, y) in model.footholds(level) {
-    flight = flight_of(level, x, y, style)
-    expected = model.fly(level, x, y, style.run, style.strength)
-    expect flight.has_landed == expected.has_landed
-    expect flight.prizes == expected.prizes
-
-    // The model follows a fall further than it needs to.
-    expect flight.path
-      == if expected.has_landed { expected.path } else { expected.path[..flight.path.size] }
+    expect flight_of(level, x, y, style) == model.fly(level, x, y, style.run, style.strength)
   }
 }
