@@ -1,11 +1,21 @@
 // These tests run the real main on a simulated machine.
+import json
 import server/scenarios { CommandResult, run_command }
+import ./level { Level }
+import ./samples { level_of, random_level, solid }
+import ./transcript { lines_of }
 
 const cave: [u8] = embed "../examples/cave.json"
 const cave_report: [u8] = embed "../examples/cave.txt"
 
 fn with_cave(scene: fn()) {
   files: [(Str, [u8])] = [("cave.json", cave)]
+  scenarios.run(main, autostart: false, files: files, scene)
+}
+
+fn with_level(level: Level, scene: fn()) {
+  source = json.encode(level)
+  files: [(Str, [u8])] = [("level.json", source.bytes)]
   scenarios.run(main, autostart: false, files: files, scene)
 }
 
@@ -110,32 +120,80 @@ fn word_after(output: Str, marker: Str) -> Text {
   words[at + 1].trim_chars(ascii_set(",:"))
 }
 
+// The ends of the last `x 3..7` or `x 3` in some output.
+fn last_span(output: Str) -> (Int, Int) {
+  ends = word_after(output, "x").split('.').filter_map(number => number.to_int())
+  (ends[0], ends[ends.size - 1])
+}
+
 // Whether the replay command, from this x, ends as a row of the list command says.
-fn replays_as_listed(row: Str, x: Int) -> Bool {
+fn replays_as_listed(file: Str, headings: [Str], row: Str, x: Int) -> Bool {
   style = "--run {word_after(row, "run")} --jump {word_after(row, "jump")}"
-  replayed = run_command("replay cave.json --x {x} --y {word_after(row, "y")} {style}").stdout
+  replayed = run_command("replay {file} --x {x} --y {word_after(row, "y")} {style}").stdout
   ending = if row.contains("falls") { "falls out of the level.\n" } else { "lands.\n" }
   if not replayed.ends_with(ending) { return false }
   if row.contains("touches") {
     return replayed.contains("touches {word_after(row, "touches")}")
   }
 
-  // No two of the cave's ledges have the same y.
-  heading = run_command("list cave.json {word_after(row, "ledge")}").stdout.lines()[2]
-  word_after(replayed, "y") == word_after(heading, "y")
+  heading = headings[(word_after(row, "ledge").to_int() else panic("no ledge in {row}")) - 1]
+  (left, right) = last_span(heading)
+  word_after(replayed, "y") == word_after(heading, "y") and left <= last_span(replayed).0 <= right
+}
+
+// Replays every `step`th row of the list command, and returns how many rows there are.
+fn expect_rows_to_replay(file: Str, step: Int = 1) -> Int {
+  listed = run_command("list {file}").stdout
+  headings = listed.lines().filter(line => line.starts_with("From ledge"))
+  rows = listed.lines().filter(line => line.starts_with("  run"))
+  for at in 0..rows.size by step {
+    row = rows[at]
+    (first, last) = last_span(row)
+    for x in [first - 1, first, last, last + 1] {
+      expect replays_as_listed(file, headings, row, x) == (first <= x <= last)
+    }
+  }
+
+  rows.size
 }
 
 test "a printed jump replays from both ends of its interval, and not beside it" with scenarios {
-  with_cave(() => {
-    listed = run_command("list cave.json").stdout
-    rows = listed.lines().filter(line => line.starts_with("  run"))
-    expect rows.size > 30
-    for row in rows {
-      interval = word_after(row, "x")
-      ends = interval.split('.').filter_map(number => number.to_int())
-      (first, last) = (ends[0], ends[ends.size - 1])
-      expect replays_as_listed(row, first) and replays_as_listed(row, last)
-      expect not replays_as_listed(row, first - 1) and not replays_as_listed(row, last + 1)
+  with_cave(() => { expect expect_rows_to_replay("cave.json") > 30 })
+}
+
+test "so does one among ledges that all have the same y" with scenarios {
+  stones = [solid(0, -1, 10, 1), solid(12, -1, 2, 1), solid(15, -1, 1, 1), solid(18, -1, 9, 1)]
+  with_level(level_of(stones), () => { expect expect_rows_to_replay("level.json") > 10 })
+}
+
+test "so do a random level's" (seed: u64) with scenarios {
+  with_level(random_level(seed), () => { _ = expect_rows_to_replay("level.json", step: 13) })
+}
+
+test "list prints just the model's jumps" (seed: u64) with scenarios {
+  level = random_level(seed)
+  ledges = transcript.ledges_of(level)
+  with_level(level, () => {
+    var all: List<Text> = [transcript.styles_line(level)]
+    for ledge in ledges {
+      lines = lines_of(run_command("list level.json {ledge.number}").stdout)
+      expect lines.sorted() == transcript.listing(level, ledges, ledge).sorted()
+      all.extend(lines[1..])
+    }
+
+    expect lines_of(run_command("list level.json").stdout) == all
+  })
+}
+
+test "replay prints the model's frames and touches" (seed: u64, run: i8, strength: u8)
+    with scenarios {
+  level = random_level(seed)
+  style = "--run {run % 7} --jump {strength % 7}"
+  with_level(level, () => {
+    for ledge in transcript.ledges_of(level) {
+      (x, y) = (if run < 0 { ledge.left } else { ledge.right }, ledge.y)
+      expect run_command("replay level.json --x {x} --y {y} {style}")
+        == printed(transcript.replay(level, x, y, run % 7, strength % 7))
     }
   })
 }

@@ -125,7 +125,7 @@ pub fn ways(level: Level) -> Set<Way> {
 }
 
 // How many positions in a row work, counting from x to the right.
-fn margin_from(level: Level, x: Int, y: Int, run: Int, strength: Int, to: Spot) -> Int {
+pub fn margin_from(level: Level, x: Int, y: Int, run: Int, strength: Int, to: Spot) -> Int {
   if strength == 0 and run != 0 and always_drops_to(level, x, y, run, to) { return no_timing }
   var count = 0
   while can_stand(level, x + count, y) and spots_hit(level, x + count, y, run, strength).has(to) {
