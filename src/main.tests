@@ -198,6 +198,22 @@ test "replay prints the model's frames and touches" (seed: u64, run: i8, strengt
   })
 }
 
+test "check and route print what the model finds, and exit by it" (seed: u64) with scenarios {
+  level = random_level(seed)
+  findings = transcript.Findings(level)
+  with_level(level, () => {
+    checked = run_command("check level.json")
+    findings.expect_report(checked.stdout)
+    expect checked.exit_code == if findings.has_every_prize() { 0 } else { 1 }
+
+    for ledge in findings.ledges {
+      routed = run_command("route level.json {ledge.number}")
+      findings.expect_route(ledge.spot(), lines_of(routed.stdout))
+      expect routed.exit_code == if findings.from_start.has(ledge.spot()) { 0 } else { 1 }
+    }
+  })
+}
+
 test "bad input is refused" with scenarios {
   with_cave(() => {
     takeoff = "--x 10 --y 1 --run 0 --jump 1"

@@ -128,3 +128,148 @@ pub fn replay(level: Level, x: Int, y: Int, run: Int, strength: Int) -> Text {
 
   text + if flight.has_landed { "The hero lands." } else { "The hero falls out of the level." }
 }
+
+// What the model can reach in a level, with the margin of the best route's hardest jump.
+pub data Findings {
+  level: Level,
+  ledges: List<Ledge>,
+  from_start: Map<Spot, Int>,
+  from_ledge: List<Map<Spot, Int>>,
+}
+
+pub fn Findings.new(level: Level) -> Findings {
+  (ledges, ways) = (ledges_of(level), model.ways(level))
+  Findings {
+    level,
+    ledges,
+    from_start: model.best_margins(ways, model.ledge_at(level, level.start.x, level.start.y)),
+    from_ledge: ledges.map(ledge => model.best_margins(ways, ledge.spot())),
+  }
+}
+
+fn Findings.start(self) -> Spot { model.ledge_at(@level, @level.start.x, @level.start.y) }
+
+fn Findings.name(self, spot: Spot) -> Text { name_of(@level, @ledges, spot) }
+
+fn Findings.prizes(self) -> List<Spot> { List.filled_by(@level.prizes.size, id => Spot.prize(id)) }
+
+pub fn Findings.has_every_prize(self) -> Bool { @prizes().all(prize => @from_start.has(prize)) }
+
+// Where several routes or examples would do, the output only has to have one of them.
+pub fn Findings.expect_report(self, output: Str) {
+  var sections = Deque<List<Text>>()
+  for section in output.split_text("\n\n") { sections.push_back(lines_of(section)) }
+
+  reached = @ledges.filter(ledge => @from_start.has(ledge.spot()))
+  prizes = @prizes().filter(prize => @from_start.has(prize))
+  counts = "{reached.size} of {@ledges.size.with_noun("ledge", "ledges")} and {prizes.size} of {@level.prizes.size.with_noun("prize", "prizes")}"
+  styles = styles_line(@level)
+  expect sections.pop_front() == ["From {@name(@start())}, the hero can reach {counts}.", styles]
+
+  if not @has_every_prize() {
+    lines = sections.pop_front() else []
+    missed =
+      List.filled_by(@level.prizes.size, id => id).filter(id => not @from_start.has(:prize(id)))
+    expect lines.size == missed.size + 2
+      and lines[0] == "Unreachable prizes:"
+      and lines.last() == styles
+    for at, id in missed { expect @excuses(id, reached).has(lines[at + 1]) }
+  }
+
+  unreached = @ledges
+    .filter(ledge => not reached.has(ledge))
+    .map(ledge => "ledge {ledge.number} {ledge.extent()}")
+  if not unreached.is_empty() {
+    expect sections.pop_front() == ["Unreachable ledges:"] + unreached + [styles]
+  }
+
+  traps = @trap_lines(reached, prizes)
+  if not traps.is_empty() {
+    expect sections.pop_front() == ["Places with no way back to the start:"] + traps + [styles]
+  }
+
+  margins = reached.map(ledge => {
+    hardest = if ledge.spot() == @start() { "start" } else { positions(@from_start[ledge.spot()]) }
+    "ledge {ledge.number} {ledge.extent()} {hardest}"
+  })
+
+  expect sections.pop_front()
+    == ["Reachable ledges, with the hardest jump on the best route to each:"] + margins
+  expect sections.size == prizes.size
+  for at, prize in prizes { @expect_route(prize, sections[at]) }
+}
+
+// The rows that could be printed for a prize that can't be reached.
+fn Findings.excuses(self, id: Int, reached: [Ledge]) -> List<Text> {
+  name = @level.prizes[id].name
+  if not @from_start.has(:fatal_prize(id)) { return ["{name} never touched"] }
+  reached
+    .flat_map(ledge => rows_from(@level, @ledges, ledge))
+    .filter(row => row.to == :fatal_prize(id))
+    .map(row => "{name} only by falling out of the level, as with {row.takeoff}")
+}
+
+fn Findings.trap_lines(self, reached: [Ledge], prizes: [Spot]) -> List<Text> {
+  var lines = List<Text>()
+  for ledge in reached {
+    ahead = @from_ledge[ledge.number - 1]
+    place = reached.filter(
+      other => ahead.has(other.spot()) and @from_ledge[other.number - 1].has(ledge.spot())
+    )
+    if ahead.has(@start()) or place[0] != ledge { continue }
+
+    lines.push(place.map(other => @name(other.spot())).join(", "))
+    lost = prizes.filter(prize => not ahead.has(prize)).map(prize => @name(prize)).join(", ")
+    lines.push(
+      if lost.is_empty() {
+        "no prize is lost by going there"
+      } else {
+        "out of reach from there: {lost}"
+      }
+    )
+  }
+
+  lines
+}
+
+pub fn Findings.expect_route(self, goal: Spot, lines: [Text]) {
+  if goal == @start() {
+    expect lines == ["The hero starts on {@name(goal)}."]
+    return
+  }
+
+  best = @from_start.get(goal) else {
+    expect lines == ["There's no route to {@name(goal)}.", styles_line(@level)]
+    return
+  }
+
+  verdict = if best == no_timing {
+    "which needs no timing"
+  } else {
+    "whose hardest jump works from {positions(best)}"
+  }
+
+  expect lines[0] == "Route to {@name(goal)}, {verdict}:"
+
+  var at = @start(), hardest = no_timing
+  for line in lines[1..] {
+    from =
+      @ledges.first_where(ledge => ledge.spot() == at) else panic("the route goes on from a prize")
+    walks = prizes_along(@level, from).map(id => {
+      Row {
+        takeoff: "walk",
+        text: "walk touches {@name(:prize(id))}",
+        to: :prize(id),
+        margin: no_timing,
+      }
+    })
+
+    moves = walks + rows_from(@level, @ledges, from)
+    move = moves.first_where(row => row.text == line.trim_suffix(" <- hardest"))
+      else panic("the model has no move `{line}` from ledge {from.number}")
+    expect line.ends_with("<- hardest") == (move.margin == best and best != no_timing)
+    (at, hardest) = (move.to, min(hardest, move.margin))
+  }
+
+  expect at == goal and hardest == best
+}
