@@ -214,6 +214,17 @@ test "check and route print what the model finds, and exit by it" (seed: u64) wi
   })
 }
 
+test "a start where the hero can't stand is refused" with scenarios {
+  with_level(level_of([solid(0, 0, 5, 1)]), () => {
+    expect run_command("check level.json") == refused("level.json: the hero starts inside a solid")
+  })
+
+  with_level(level_of([solid(0, -2, 5, 1)]), () => {
+    why = "the hero starts in the air: the start's y has to be the top of a solid"
+    expect run_command("check level.json") == refused("level.json: {why}")
+  })
+}
+
 test "bad input is refused" with scenarios {
   with_cave(() => {
     takeoff = "--x 10 --y 1 --run 0 --jump 1"

@@ -40,6 +40,13 @@ expect_text 'lands on ledge 2000'
 run list level.json
 expect_text 'From ledge 2000,'
 
+echo 'A descent of 1,000 platforms, each with no way back'
+row_of_solids 1000 40 80 -100
+run check level.json
+expect_text '1,000 of 1,000 ledges and 1 of 1 prize'
+traps=$(grep -c 'no prize is lost by going there' out)
+[ "$traps" = 999 ] || { echo "expected 999 places with no way back, but got $traps"; exit 1; }
+
 echo 'The largest numbers'
 max=1000000000
 cat > level.json <<END
