@@ -43,14 +43,26 @@ The answers hold for a game that moves its hero like this. In each frame of a ju
 
 It touches a prize by overlapping it anywhere along the way. It can't steer in the air. A ledge is an unbroken row of positions where it can stand, and it can walk to any of them and take off at any speed. [NOTES.md](NOTES.md) has the other decisions.
 
-A level of 10,000 platforms, with 27 jump styles, takes 3 to 6 seconds on four cores. Each frame is traced, so a jump that lasts millions of frames is slow.
+A level of 10,000 platforms, with 27 jump styles, takes about 5 seconds on four cores if they're scattered, and up to about 20 if they make one long climb or descent, where a miss falls a long way. Each frame is traced, so a jump that lasts millions of frames is slow.
 
 ## What's proved and what's tested
 **Proved,** for every level, against the unit-by-unit rules in src/rules.stet:
 - In no frame does the hero pass through a solid, at any speed.
-- A replay ends in the frame and at the position that the rules give, and says truly whether the hero landed.
-- For a given ledge and jump style, every position of a takeoff interval achieves its landing or its prize, the ledge's positions just beside it don't, and no position that works is left out.
+- A replay gives each frame once and in order, with the position that the rules give and just the prizes that are first touched in it. It ends when the rules say, and says truly whether the hero landed.
+- Every place where the hero can stand is on exactly one ledge. The hero can stand all along a ledge, and not just past either end. The styles that are tried are just those that the level allows.
+- Every position of a takeoff interval achieves its landing or its prize, and the ledge's positions just beside it don't. No takeoff that works is left out, in any style, unless it lands on its own ledge or is for a prize that can be walked to. Each jump's number of positions is right, and so is whether it needs timing.
 
-**Checked on every run,** with a proof that the check is enough: among the jumps that the route search is given, each route is connected, no other route has a more forgiving hardest jump, and what it calls unreachable has no route. It's also checked that each landing is on exactly one ledge. If a check fails, the program stops with an error.
+**Proved, given a check on every run.** The route search isn't proved itself. Its answer is checked, and the rest follows from that check, for the chains of moves in src/chain.stet. Those are proved to cover every step and every flight that a player can make from the start.
+- A ledge or a prize is called reachable if, and only if, some chain leads to it. If a prize isn't, the same goes for touching it in a fall out of the level.
+- Each route can be played from the start to its goal, its hardest jump is as stated, and no chain has a more forgiving one.
+- The places with no way back have just the ledges that can be reached from the start and can't return to it. Each has just the ledges that can be reached from each other, and just the prizes that are lost there.
 
-**Only tested,** against a separate model that plays every takeoff of random levels one unit at a time: finding the ledges, listing the styles, choosing which jumps go to the route search and how forgiving each is, the places with no way back, and the prizes lost there. Reading a level and all that's printed are only tested too, including that each claim of unreachability names the jump styles.
+It's also checked on every run that each landing is on exactly one ledge. If a check fails, the program stops with an error.
+
+**The proofs stop** at the values that are handed over to be printed, and begin with the level as it was read. They don't say that a run finishes, or that the checks pass.
+
+**Only tested,** against a separate model that plays every takeoff of small random levels one unit at a time:
+- What the four commands print, and their exit codes. That includes naming the jump styles wherever something can't be reached, and that a printed row replays as printed.
+- Which of two equally forgiving routes is shown, and that each part of a route is the best route to where it ends.
+
+Reading a level, the names of ledges, the order of `list`'s rows and the messages for bad input are tested by examples. test/size.sh runs large levels and the largest numbers.
