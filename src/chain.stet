@@ -7,7 +7,6 @@ import ./routes { no_risk }
 import ./rules
 import ./style { Style, is_allowed }
 import ./takeoffs { Goal }
-import ./world { World }
 
 pub type Move = jump(Jump) | walk(from: Size, prize: Size)
 
@@ -119,7 +118,6 @@ pub proof fn covers_each_flight(course: Course, style: Style, x: Int, y: Int, fr
     }
   }
 
-  stays_clear(course.world, style, x, y, frames)
   prove every from, ledge in course.ledges.areas {
     every goal: Goal {
       if ledge.has(x, y)
@@ -143,16 +141,6 @@ pub proof fn covers_each_flight(course: Course, style: Style, x: Int, y: Int, fr
     if takeoffs.is_achieved_in(course.world, course.ledges.areas, style, x, y, frames, goal) {
       can_reach(course, course.start, goal)
     }
-  }
-
-  prove every id, ledge in course.ledges.areas {
-    if has_landed and ledge.has(end.x, end.y) {
-      takeoffs.is_achieved_in(course.world, course.ledges.areas, style, x, y, frames, :ledge(id))
-    }
-  }
-
-  prove every id, ledge in course.ledges.areas {
-    if has_landed and ledge.has(end.x, end.y) { can_reach(course, course.start, :ledge(id)) }
   }
 
   if has_landed { is_on_a_ledge(course, end.x, end.y) }

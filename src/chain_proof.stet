@@ -4,8 +4,6 @@ part of chain
 pub proof fn is_a_witness(course: Course, moves: [Move], from: Size, to: Goal) {
   require leads(course, moves, from, to)
   claim can_reach(course, from, to)
-
-  prove leads(course, Chain { moves }.moves, from, to)
 }
 
 pub proof fn can_go_on(course: Course, from: Size, move: Move) {
@@ -52,13 +50,4 @@ proof fn is_on_a_ledge(course: Course, x: Int, y: Int) {
   prove every wall in course.world.walls.areas { wall.top < Int.max_value() } by {
     prove wall.has(wall.left, wall.top)
   }
-}
-
-proof fn stays_clear(world: World, style: Style, x: Int, y: Int, frames: Int) {
-  require not rules.is_blocked(world.walls.areas, x, y)
-
-  spec end = rules.state_after(world, style, x, y, frames)
-  claim not rules.is_blocked(world.walls.areas, end.x, end.y)
-
-  if frames > 0 { stays_clear(world, style, x, y, frames - 1) }
 }

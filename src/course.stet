@@ -136,7 +136,6 @@ pub fn Course.jumps_from(self, from: Size) -> List<Jump> {
   walked = Set.of(@prizes_on(from))
   var jumps = List<Jump>()
   for at, style in @styles {
-    invariant every jump in jumps { jump.from == from and @allows(jump) and @is_widest(jump) }
     invariant every jump: Jump {
       if jump.from == from
           and @allows(jump)
@@ -204,12 +203,6 @@ fn Course.jumps_in(self, style: Style, from: Size) -> List<Jump> {
     prove @works(from, style, jump.first, jump.goal)
     prove any wider in jumps {
       wider.goal == jump.goal and wider.first <= jump.first <= wider.last
-    }
-
-    prove every wider in jumps {
-      if wider.goal == jump.goal and wider.first <= jump.first <= wider.last {
-        is_part_of(jump, wider)
-      }
     }
   }
 

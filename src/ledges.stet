@@ -59,9 +59,7 @@ fn surfaces(walls: [Area]) -> List<Area> {
   var joined = List<Area>()
   sorted = walls.sorted_by(wall => (wall.top, wall.left))
   for at, wall in sorted {
-    invariant every row in joined { is_supported(walls, row) }
     invariant every done in sorted[..at] { is_topped(done, joined) }
-    invariant are_in_order(joined)
     invariant if joined.last() is some(last) {
       every next in sorted[at..] {
         last.top < next.top + 1 or last.top == next.top + 1 and last.left <= next.left
@@ -88,10 +86,6 @@ fn open_parts(walls: Index, row: Area) -> List<Area> {
 
   var parts = List<Area>(), left = row.left
   covers = walls.overlapping(row).map(id => walls.areas[id]).sorted_by(wall => wall.left)
-  prove every wall in covers { walls.areas.has(wall) and wall.overlaps(row) }
-  prove every wall in walls.areas {
-    if wall.overlaps(row) { covers.has(wall) }
-  }
 
   for at, wall in covers {
     invariant left == row.left
@@ -99,7 +93,6 @@ fn open_parts(walls: Index, row: Area) -> List<Area> {
     invariant every done in covers[..at] { done.right < left }
     invariant every part in parts { is_open_part(walls.areas, row, part) and part.right < left }
     invariant is_filled(walls.areas, row, left, parts)
-    invariant are_apart(parts)
 
     if left < wall.left { parts.push(Area { ..row, left, right: wall.left - 1 }) }
     left = max(left, wall.right + 1)

@@ -40,10 +40,8 @@ pub fn Reach.from(self, start: Size) -> Outlook {
         == (is_joined(@links, start, node) and is_joined(@links, node, start))
   }
 
-  proof is_a_trail(@links, [], start, start)
   everywhere = List.filled(@node_count, true)
   is_ahead = flood(@exits, start, everywhere, @links, proof_only(:forward))
-  proof holds_all_ahead(@links, @exits, is_ahead, start)
 
   // A way back only passes through what's ahead, which is often little.
   is_near = flood(@entrances, start, is_ahead, @links, proof_only(:backward))
@@ -55,9 +53,7 @@ fn neighbors_of(node_count: Size, links: [Link], direction: Direction) -> List<L
   claim result.size == node_count and are_neighbors(links, direction, result)
 
   var neighbors = List.filled(node_count, List<Size>())
-  for at, link in links {
-    invariant neighbors.size == node_count and are_neighbors(links[..at], direction, neighbors)
-
+  for link in links {
     if link.from >= node_count or link.to >= node_count { panic("a link has to join two nodes") }
     match direction {
       :forward => neighbors[link.from].push(link.to)
@@ -91,7 +87,6 @@ fn flood(
   var is_found = List.filled(neighbors.size, false), waiting: List<Size> = [start]
   is_found[start] = true
   while waiting.pop() is some(node) {
-    invariant is_found.size == neighbors.size and is_found[start]
     invariant every other in waiting { other < is_found.size and is_found[other] }
     invariant every other in 0..is_found.size {
       if is_found[other] { is_open[other] and goes(links, direction, start, other) }
@@ -104,12 +99,6 @@ fn flood(
     }
 
     for at, next in neighbors[node] {
-      invariant is_found.size == neighbors.size and is_found[start] and is_found[node]
-      invariant every other in waiting { other < is_found.size and is_found[other] }
-      invariant every other in 0..is_found.size {
-        if is_found[other] { is_open[other] and goes(links, direction, start, other) }
-      }
-
       invariant every other in 0..is_found.size {
         if is_found[other] and other != node {
           waiting.has(other) or is_done(neighbors[other], is_open, is_found)

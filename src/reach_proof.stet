@@ -57,7 +57,6 @@ proof fn goes_further(links: [Link], direction: Direction, start: Int, node: Int
     }
   } by {
     can_prepend(links, id, trail.ids, start)
-    is_a_trail(links, [id] + trail.ids, link.from, start)
   }
 }
 
@@ -74,31 +73,6 @@ proof fn stays_inside(links: [Link], flags: [Bool], ids: [Size], from: Int, to: 
 
   if ids.last() is some(id) {
     stays_inside(links, flags, ids[..ids.size - 1], from, links[id].from)
-  }
-}
-
-proof fn holds_all_ahead(links: [Link], exits: [List<Size>], is_ahead: [Bool], start: Int) {
-  require are_neighbors(links, :forward, exits)
-    and is_ahead.size == exits.size
-    and is_ahead.get(start) == true
-  require every node, is_found in is_ahead {
-    if is_found {
-      every next in exits[node] { is_ahead.get(next) == true }
-    }
-  }
-
-  claim is_closed(links, is_ahead)
-  claim every node in 0..is_ahead.size {
-    if is_joined(links, start, node) { is_ahead[node] }
-  }
-
-  prove is_closed(links, is_ahead)
-  prove every node in 0..is_ahead.size {
-    every trail: Trail {
-      if is_route(links, trail.ids, start, node) { is_ahead[node] }
-    }
-  } by {
-    stays_inside(links, is_ahead, trail.ids, start, node)
   }
 }
 
@@ -143,12 +117,6 @@ proof fn holds_all_near(
 
   claim every node in 0..is_near.size {
     if is_ahead[node] and is_joined(links, node, start) { is_near[node] }
-  }
-
-  prove every link in links {
-    if is_near.get(link.to) == true and is_ahead.get(link.from) == true {
-      is_near.get(link.from) == true
-    }
   }
 
   prove every node in 0..is_near.size {

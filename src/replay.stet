@@ -77,10 +77,6 @@ fn add_new(edit seen: Set<Size>, ids: [Size]) -> List<Size> {
   var added = List<Size>()
   for at, id in ids {
     invariant every other: Size {
-      added.has(other) == (ids[..at].has(other) and not (old seen).has(other))
-    }
-
-    invariant every other: Size {
       seen.has(other) == (ids[..at].has(other) or (old seen).has(other))
     }
 

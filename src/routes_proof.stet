@@ -43,8 +43,6 @@ proof fn is_traced(links: [Link], start: Size, arrivals: [Arrival?], node: Size)
 pub proof fn is_a_trail(links: [Link], ids: [Size], from: Int, to: Int) {
   require is_route(links, ids, from, to)
   claim is_joined(links, from, to)
-
-  prove is_route(links, Trail { ids }.ids, from, to)
 }
 
 proof fn arrives_if_joined(links: [Link], start: Size, arrivals: [Arrival?], node: Size) {
@@ -57,10 +55,7 @@ proof fn arrives_if_joined(links: [Link], start: Size, arrivals: [Arrival?], nod
     is_never_beaten(links, start, arrivals, trail.ids, node)
   }
 
-  if arrivals.get(node) is some(some(_)) {
-    is_traced(links, start, arrivals, node)
-    is_a_trail(links, traced(links, arrivals, node), start, node)
-  }
+  if arrivals.get(node) is some(some(_)) { is_traced(links, start, arrivals, node) }
 }
 
 proof fn has_best_margin(routes: Routes, node: Size) {
@@ -68,10 +63,7 @@ proof fn has_best_margin(routes: Routes, node: Size) {
   claim routes.is_best(node, margin_at(routes.arrivals, node))
 
   arrives_if_joined(routes.links, routes.start, routes.arrivals, node)
-  spec best = Trail { ids: traced(routes.links, routes.arrivals, node) }
   is_traced(routes.links, routes.start, routes.arrivals, node)
-  prove is_route(routes.links, best.ids, routes.start, node)
-    and smallest_margin(routes.links, best.ids) == margin_at(routes.arrivals, node)
   prove every trail: Trail {
     if is_route(routes.links, trail.ids, routes.start, node) {
       smallest_margin(routes.links, trail.ids) <= margin_at(routes.arrivals, node)

@@ -25,9 +25,6 @@ pub fn all_of(run_speeds: [Speed], jump_strengths: [Positive]) -> List<Style> {
   strengths = sorted_once([0] + jump_strengths.map(strength => Int(strength)))
   var styles = List<Style>()
   speeds = sorted_once(run_speeds.map(speed => Int(speed)))
-  prove every speed in run_speeds { speeds.has(speed) }
-  prove every strength in jump_strengths { strengths.has(strength) }
-  prove strengths.has(0)
   for at, speed in speeds {
     invariant every style: Style {
       styles.has(style)

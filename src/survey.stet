@@ -126,19 +126,14 @@ pub fn Survey.place_of(self, ledge: Size) -> Place {
     outlook.is_near[other] == is_same_place(@course, ledge, other)
   } by {
     joins_what_chains_do(@course, @moves, @routes.links, ledge, :ledge(other))
-    joins_what_chains_do(@course, @moves, @routes.links, other, :ledge(ledge))
   }
 
   prove every id in 0..@course.level.prizes.size {
     outlook.is_ahead[node_for(@course, :prize(id))] == can_reach(@course, ledge, :prize(id))
-  } by {
-    joins_what_chains_do(@course, @moves, @routes.links, ledge, :prize(id))
   }
 
   var ledges = List<Size>()
   for other in 0..@course.ledges.areas.size {
-    invariant every id: Size { ledges.has(id) == (id < other and outlook.is_near[id]) }
-
     if outlook.is_near[other] { ledges.push(other) }
   }
 
@@ -178,7 +173,6 @@ fn best_moves(course: Course, from: Size) -> List<Move> {
   walks = course.prizes_on(from).map(prize => Move.walk(from, prize))
   jumps = course.jumps_from(from)
   moves = walks + jumps.map(jump => Move.jump(jump))
-  prove every move in moves { move.from() == from and is_playable(course, move) }
   prove every jump in jumps { moves.has(:jump(jump)) }
   prove every prize: Size {
     if course.can_walk(from, prize) { moves.has(:walk(from, prize)) }

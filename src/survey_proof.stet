@@ -51,15 +51,6 @@ spec fn are_enough_from(course: Course, from: Int, moves: [Move]) -> Bool {
   }
 }
 
-proof fn joins_two_goals(course: Course, move: Move) {
-  require is_playable(course, move)
-  claim move.from() < course.ledges.areas.size and is_a_goal(course, move.goal())
-
-  if move is :jump(jump) {
-    prove course.works(jump.from, jump.style, jump.first, jump.goal)
-  }
-}
-
 spec fn moves_along(moves: [Move], ids: [Size]) -> [Move] {
   ids.map(id => moves.get(id) else :walk(0, 0))
 }
@@ -79,9 +70,7 @@ proof fn route_is_a_chain(
   claim hardest(moves_along(moves, ids)) == smallest_margin(links, ids)
 
   if ids.last() is some(id) {
-    joins_two_goals(course, moves[id])
     route_is_a_chain(course, moves, links, ids[..ids.size - 1], from, :ledge(moves[id].from()))
-    prove moves_along(moves, ids)[..ids.size - 1] == moves_along(moves, ids[..ids.size - 1])
   }
 }
 
@@ -111,7 +100,6 @@ proof fn chain_is_a_route(
     before = chain[..chain.size - 1]
     chain_is_a_route(course, moves, links, before, from, :ledge(last.from()))
     if goal is :fatal_prize(id) and course.can_walk(last.from(), id) {
-      is_a_witness(course, before, from, :ledge(last.from()))
       can_go_on(course, from, :walk(last.from(), id))
     }
   }
@@ -135,14 +123,12 @@ proof fn joins_what_chains_do(
       if is_route(links, trail.ids, from, node_for(course, goal)) { can_reach(course, from, goal) }
     } by {
       route_is_a_chain(course, moves, links, trail.ids, from, goal)
-      is_a_witness(course, moves_along(moves, trail.ids), from, goal)
     }
 
     prove every chain: Chain {
       if leads(course, chain.moves, from, goal) { is_joined(links, from, node_for(course, goal)) }
     } by {
       chain_is_a_route(course, moves, links, chain.moves, from, goal)
-      routes.is_a_trail(links, stand_ins(moves, chain.moves), from, node_for(course, goal))
     }
   }
 }
@@ -160,12 +146,6 @@ proof fn is_best_of_all(survey: Survey, goal: Goal, margin: Int) {
       if leads(course, chain.moves, course.start, goal) { hardest(chain.moves) <= margin }
     } by {
       chain_is_a_route(course, survey.moves, links, chain.moves, course.start, goal)
-      prove is_route(
-        links,
-        Trail { ids: stand_ins(survey.moves, chain.moves) }.ids,
-        course.start,
-        node_for(course, goal),
-      )
     }
 
     prove every trail: Trail {
@@ -177,12 +157,6 @@ proof fn is_best_of_all(survey: Survey, goal: Goal, margin: Int) {
       }
     } by {
       route_is_a_chain(course, survey.moves, links, trail.ids, course.start, goal)
-      prove leads(
-        course,
-        Chain { moves: moves_along(survey.moves, trail.ids) }.moves,
-        course.start,
-        goal,
-      )
     }
   }
 }
@@ -202,13 +176,6 @@ proof fn has_a_stand_in(course: Course, jumps: [Jump], moves: [Move], move: Move
 
   if move is :jump(jump) {
     prove jump.rating() <= no_risk by { fits_its_ledge(course, jump) }
-    prove every wider in jumps {
-      if is_part_of(jump, wider) { stands_in_for(:jump(wider), move) }
-    }
-
-    if jump.goal is :prize(id) and course.can_walk(jump.from, id) {
-      prove stands_in_for(:walk(jump.from, id), move)
-    }
   }
 }
 
@@ -216,7 +183,6 @@ proof fn fits_its_ledge(course: Course, jump: Jump) {
   require course.allows(jump)
   claim jump.rating() <= no_risk
 
-  prove course.works(jump.from, jump.style, jump.first, jump.goal)
   prove course.works(jump.from, jump.style, jump.last, jump.goal)
 
   spec ledge = course.ledges.areas[jump.from]

@@ -74,10 +74,10 @@ proof fn holds_for_its_place(course: Course, trap: Trap, ledge: Size) {
   claim trap.ledges.has(ledge) and trap.is_true(course)
 
   chain.is_a_witness(course, [], ledge, :ledge(ledge))
-  prove trap.ledges.has(ledge)
   prove every other in trap.ledges {
     has_no_way_back(course, other) and trap.is_around(course, other)
   } by {
+    // A chain can go round by either ledge, so they lead to the same goals.
     prove every goal: Goal {
       can_reach(course, ledge, goal) == can_reach(course, other, goal)
     } by {
@@ -85,6 +85,7 @@ proof fn holds_for_its_place(course: Course, trap: Trap, ledge: Size) {
       chain.joins_up(course, other, ledge, goal)
     }
 
+    // For the same reason, the same ledges lead to both.
     prove every from: Size {
       can_reach(course, from, :ledge(ledge)) == can_reach(course, from, :ledge(other))
     } by {
