@@ -16,3 +16,19 @@ test "finds a few tiles among many" {
   expect tiles.overlapping(Area.between(8, 51, 7, 50)).sorted() == [5007, 5008, 5107, 5108]
   expect tiles.overlapping(Area.at(100, 0)) == []
 }
+
+// How many of a tree's nodes a search has to look at.
+fn nodes_visited(tree: Tree, query: Area) -> Int {
+  :fork(bounds, low, high) = tree else return 1
+  if not bounds.overlaps(query) { return 1 }
+  1 + nodes_visited(low, query) + nodes_visited(high, query)
+}
+
+test "finds one of many deep pillars without looking at the rest" {
+  pillars = List.filled_by(2000, id => {
+    top = id * 37 % 51
+    Area { left: 80 * id, right: 80 * id + 40, bottom: top - 1_000_000, top }
+  })
+
+  expect nodes_visited(Index(pillars).tree, Area.at(80_000, -100)) < 50
+}
