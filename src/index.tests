@@ -1,3 +1,5 @@
+import random
+
 data Shape { x: i8, y: i8, width: u8, height: u8 }
 
 fn Shape.area(self) -> Area {
@@ -31,4 +33,28 @@ test "finds one of many deep pillars without looking at the rest" {
   })
 
   expect nodes_visited(Index(pillars).tree, Area.at(80_000, -100)) < 50
+}
+
+// A row, a stack or a grid of areas that don't overlap, in any order. They're anything from
+// squares to slivers that are a million times as long as they're thick.
+fn random_layout(seed: u64) -> List<Area> {
+  var rng = random.new(seed)
+  columns = 4.pow(rng.below(6))
+  (width, height) = (10.pow(rng.below(7)), 10.pow(rng.below(7)))
+  var areas = List.filled_by(1024, id => {
+    left = id % columns * 2 * width + rng.below(width)
+    bottom = id / columns * 2 * height + rng.below(height)
+    Area { left, right: left + rng.below(width), bottom, top: bottom + rng.below(height) }
+  })
+
+  rng.shuffle(edit areas)
+  areas
+}
+
+// The tree has 511 nodes, and a search that goes straight to one leaf visits 17.
+test "a search visits few nodes, whatever the areas' shape and order" (seed: u64) {
+  areas = random_layout(seed)
+  tree = Index(areas).tree
+  visits = areas.sum(area => nodes_visited(tree, Area.at(area.right, area.top)))
+  expect visits / areas.size < 2 * 17
 }
