@@ -13,6 +13,10 @@ pub fn Area.between(x: Int, y: Int, other_x: Int, other_y: Int) -> Area {
 
 pub fn Area.at(x: Int, y: Int) -> Area { Area { left: x, right: x, bottom: y, top: y } }
 
+pub fn Area.width(self) -> Int { @right - @left + 1 }
+
+pub fn Area.height(self) -> Int { @top - @bottom + 1 }
+
 pub spec fn Area.has(self, x: Int, y: Int) -> Bool { @left <= x <= @right and @bottom <= y <= @top }
 
 pub fn Area.overlaps(self, other: Area) -> Bool {

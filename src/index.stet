@@ -58,10 +58,19 @@ fn build(take entries: List<Entry>) -> Tree {
   bounds = hull_of(entries)
   if entries.size <= leaf_size { return :leaf(bounds, entries) }
 
-  is_wide = bounds.right - bounds.left >= bounds.top - bounds.bottom
+  is_wide = fits_more_across(bounds, entries)
   entries.sort_by_int(entry => if is_wide { entry.area.left } else { entry.area.bottom })
   half = entries.size / 2
   :fork(bounds, build(copy entries[..half]), build(copy entries[half..]))
+}
+
+// Whether more of these areas would fit side by side in the bounds than on top of each other.
+// That's the way to divide them, or the halves overlap: a row of deep pillars is taller than it's
+// wide.
+fn fits_more_across(bounds: Area, entries: [Entry]) -> Bool {
+  widths = entries.sum(entry => F64(entry.area.width()))
+  heights = entries.sum(entry => F64(entry.area.height()))
+  F64(bounds.width()) / widths >= F64(bounds.height()) / heights
 }
 
 fn hull_of(entries: [Entry]) -> Area {
