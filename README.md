@@ -18,7 +18,7 @@ The second prints:
 
 An interval includes both of its ends. `jump 0` is running off an edge, and it has `no timing` if it works wherever the hero's last stride falls.
 
-The exit code is 1 if `check` finds an unreachable prize or `route` finds no route, 2 for a bad level or command line, and otherwise 0.
+The exit code is 1 if `check` finds an unreachable prize or `route` finds no route, 2 for a bad level or command line, 101 if the output couldn't be written or the program failed, and otherwise 0.
 
 ## A level
 A level is a JSON file such as [examples/cave.json](examples/cave.json), or `-` for standard input. x grows to the right and **y grows upward**. The hero and every rectangle are placed by their bottom left corners. Numbers are whole, and at most a billion either way. For fractions of a pixel, use a smaller unit, such as 1/256 of one.

@@ -105,5 +105,12 @@ fn execute(command: Command) -> u8 {
 
 fn main() -> u8 {
   command = cli.read<Command>("jumps") catch e { return cli.report(e) }
-  execute(command) catch e { io.report(2, "jumps: {e.message}") }
+  exit_code = execute(command) catch e { return io.report(2, "jumps: {e.message}") }
+
+  // The runtime only reports lost output if the exit code is 0.
+  if Stdout.flush() is :failed(reason) {
+    return io.report(101, "jumps: the output couldn't be written: {reason}")
+  }
+
+  exit_code
 }
