@@ -1,6 +1,9 @@
 // How ledges and jumps are put in words. Ledges are numbered from 1.
+//
+// A ledge may be in thousands of rows and rest on thousands of tiles, so no row searches the level.
 import unicode
 import ./course { Course, Jump }
+import ./index { Index }
 import ./routes { no_risk }
 import ./style
 import ./takeoffs { Goal }
@@ -10,6 +13,8 @@ pub fn styles_considered(course: Course) -> Text {
 }
 
 pub fn ledge(course: Course, id: Size) -> Text {
+  claim Index.overlapping never called
+
   if course.ledge_name(id) is some(name) { "ledge {id + 1} ({name})" } else { "ledge {id + 1}" }
 }
 
@@ -30,6 +35,8 @@ pub fn takeoff_range(course: Course, jump: Jump) -> Text {
 
 // A jump as a row of a table. It has all that the replay command asks for.
 pub fn jump_row(course: Course, jump: Jump) -> List<Text> {
+  claim Index.overlapping never called
+
   ["{jump.style}", takeoff_range(course, jump), margin(jump.margin()), outcome(course, jump.goal)]
 }
 
