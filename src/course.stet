@@ -13,6 +13,7 @@ pub type Course {
   pub readonly level: Level,
   pub readonly world: World,
   pub readonly ledges: Index,
+  pub readonly ledge_names: List<Text?>,
   pub readonly styles: List<Style>,
   pub readonly start: Size,  // The id of the ledge that the hero starts on.
 }
@@ -102,7 +103,8 @@ pub fn Course.new(take level: Level) -> Course {
   if not world.walls.overlapping(spot).is_empty() { fail BadStart.inside_a_solid }
   start = all_ledges.overlapping(spot).first() else fail BadStart.in_the_air
   styles = style.all_of(level.run_speeds, level.jump_strengths)
-  Course { level, world, ledges: all_ledges, styles, start }
+  ledge_names = all_ledges.areas.map(ledge => name_of(level, world, ledge))
+  Course { level, world, ledges: all_ledges, ledge_names, styles, start }
 }
 
 pub fn Course.ledge_ids(self) -> List<Size> { List.filled_by(@ledges.areas.size, id => Size(id)) }
@@ -225,9 +227,8 @@ fn is_sure_drop(ledge: Area, style: Style, first: Int, last: Int) -> Bool {
 }
 
 // The name of the first solid under a ledge that has one.
-pub fn Course.ledge_name(self, ledge: Size) -> Text? {
-  area = @ledges.areas[ledge]
-  below = @world.walls.overlapping(Area { ..area, bottom: area.bottom - 1 })
-  id = try below.filter(id => @level.solids[id].name is not none).min()
-  @level.solids[id].name
+fn name_of(level: Level, world: World, ledge: Area) -> Text? {
+  below = world.walls.overlapping(Area { ..ledge, bottom: ledge.bottom - 1 })
+  id = try below.filter(id => level.solids[id].name is not none).min()
+  level.solids[id].name
 }

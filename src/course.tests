@@ -33,14 +33,14 @@ test "what the hero can walk to takes no jump" {
 test "a ledge is named after a solid that holds it up" {
   bridge = Solid { ..solid(10, -1, 10, 1), name: "bridge" }
   course = Course(level_of([solid(0, -1, 10, 1), bridge, solid(30, -1, 10, 1)]))
-  expect course.ledge_name(0) == "bridge"
-  expect course.ledge_name(1) is none
+  expect course.ledge_names[0] == "bridge"
+  expect course.ledge_names[1] is none
 }
 
 test "the first solid in the level gives the name, wherever it is under the ledge" {
   (west, east) =
     (Solid { ..solid(0, -1, 10, 1), name: "west" }, Solid { ..solid(10, -1, 10, 1), name: "east" })
   buried = Solid { ..solid(0, -2, 20, 1), name: "buried" }
-  expect Course(level_of([buried, west, east])).ledge_name(0) == "west"
-  expect Course(level_of([buried, east, west])).ledge_name(0) == "east"
+  expect Course(level_of([buried, west, east])).ledge_names[0] == "west"
+  expect Course(level_of([buried, east, west])).ledge_names[0] == "east"
 }

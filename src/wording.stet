@@ -15,7 +15,7 @@ pub fn styles_considered(course: Course) -> Text {
 pub fn ledge(course: Course, id: Size) -> Text {
   claim Index.overlapping never called
 
-  if course.ledge_name(id) is some(name) { "ledge {id + 1} ({name})" } else { "ledge {id + 1}" }
+  if course.ledge_names[id] is some(name) { "ledge {id + 1} ({name})" } else { "ledge {id + 1}" }
 }
 
 pub fn extent(course: Course, id: Size) -> Text {
