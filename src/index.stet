@@ -60,8 +60,8 @@ fn build(take entries: List<Entry>) -> Tree {
 
   is_wide = fits_more_across(bounds, entries)
   entries.sort_by_int(entry => if is_wide { entry.area.left } else { entry.area.bottom })
-  half = entries.size / 2
-  :fork(bounds, build(copy entries[..half]), build(copy entries[half..]))
+  high = entries.split_off(entries.size / 2)
+  :fork(bounds, build(entries), build(high))
 }
 
 // Whether more of these areas would fit side by side in the bounds than on top of each other.
