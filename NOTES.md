@@ -8,6 +8,9 @@ SPEC.md is a short brief. These are the answers that the program goes by until t
 - **Does a speed need a run-up?** No. The hero can walk to any position of a ledge, and take off from it in any style.
 - **What makes a jump forgiving?** The number of takeoff positions in one unbroken interval. Two intervals with a miss between them are two jumps, since a player can only aim at one.
 - **Where does a route lead?** From the start to each prize, and to each ledge. A level's exit is given as a prize. No route tries to collect several prizes.
+- **Does one play have to collect every prize?** No. With a key in one pit and the exit in another, `check` reaches "2 of 2 prizes" and exits with 0, and only the places with no way back show that one costs the other. The alternative is to name the exit, and fail a level where a prize puts it out of reach.
+- **Should a route be short?** Not if that makes an earlier part of it harder. A route can take 97 moves, to ease its first jump from 37 positions to 42, when its hardest jump has 12 either way and two moves would do. The alternative is the fewest moves that keep the same hardest jump.
+- **How long may a fall or a report be?** Any length. Each miss is traced to the bottom of the level, and each route is printed whole, so README.md's slow cases are allowed. The alternatives are a depth in the level at which a fall is fatal, and routes that refer to earlier ones.
 - **Back to where?** A place has no way back if the hero can get there from the start, and can't return to the start.
 - **Does a prize count if the hero dies for it?** No. It's reported apart from those that can't be touched at all.
 

@@ -43,7 +43,7 @@ The answers hold for a game that moves its hero like this. In each frame of a ju
 
 It touches a prize by overlapping it anywhere along the way. It can't steer in the air. A ledge is an unbroken row of positions where it can stand, and it can walk to any of them and take off at any speed. [NOTES.md](NOTES.md) has the other decisions.
 
-A level of 10,000 platforms, with 27 jump styles, takes about 5 seconds on four cores if they're scattered, and up to about 20 if they make one long climb or descent, where a miss falls a long way. Each frame is traced, so a jump that lasts millions of frames is slow.
+A level of 10,000 platforms, with 27 jump styles, takes about 5 seconds on four cores if they're scattered, and up to about 20 if they make one long climb or descent, where a miss falls a long way. Each frame is traced, down to the level's lowest solid or prize, so long flights are slow: with gravity 1, one solid a billion units down makes 1,000 platforms take 40 seconds, and a jump strength of ten million makes two take 10. `check` prints each prize's whole route, which comes to 400 MB for a row of 3,000 platforms with a coin on each.
 
 ## What's proved and what's tested
 **Proved,** for every level, against the unit-by-unit rules in src/rules.stet:
@@ -65,4 +65,4 @@ It's also checked on every run that each landing is on exactly one ledge. If a c
 - What the four commands print, and their exit codes. That includes naming the jump styles wherever something can't be reached, and that a printed row replays as printed.
 - Which of two equally forgiving routes is shown, and that each part of a route is the best route to where it ends.
 
-Reading a level, the names of ledges, the order of `list`'s rows and the messages for bad input are tested by examples. test/size.sh runs large levels and the largest numbers.
+Reading a level, the names of ledges, the order of `list`'s rows and the messages for bad input are tested by examples. test/size.sh runs large levels and the largest numbers, and test/lost_output.sh a full disk.
