@@ -2,7 +2,7 @@ From ledge 2 (ground), the hero can reach 5 of 6 ledges and 2 of 4 prizes.
   Jump styles considered: run -3, 0, +3 with jump 0, 5, 8, and no steering in the air.
 
 Unreachable prizes:
-  coin   only by falling out of the level, as with run +3, jump 0 from x 109..111, y 10
+  coin   only by dying, as with run +3, jump 0 from x 109..111, y 10
   crown  never touched
   Jump styles considered: run -3, 0, +3 with jump 0, 5, 8, and no steering in the air.
 

@@ -55,8 +55,8 @@ test "list prints one ledge's jumps, or every ledge's" with scenarios {
         run -3, jump 8  from x 93..111, y 10   19 positions  lands on ledge 2 (ground)
         run +3, jump 8  from x 93..111, y 10   19 positions  lands on ledge 4 (cliff)
         run +3, jump 5  from x 94..111, y 10   18 positions  lands on ledge 4 (cliff)
-        run +3, jump 0  from x 109..111, y 10  no timing     touches coin, and falls out of the level
-        run +3, jump 5  from x 93, y 10        1 position    touches coin, and falls out of the level
+        run +3, jump 0  from x 109..111, y 10  no timing     touches coin, and dies
+        run +3, jump 5  from x 93, y 10        1 position    touches coin, and dies
       """)
     expect run_command("list cave.json 5") == printed("""
       {styles}
@@ -130,7 +130,7 @@ fn last_span(output: Str) -> (Int, Int) {
 fn replays_as_listed(file: Str, headings: [Str], row: Str, x: Int) -> Bool {
   style = "--run {word_after(row, "run")} --jump {word_after(row, "jump")}"
   replayed = run_command("replay {file} --x {x} --y {word_after(row, "y")} {style}").stdout
-  ending = if row.contains("falls") { "falls out of the level.\n" } else { "lands.\n" }
+  ending = if row.ends_with("dies") { "falls out of the level.\n" } else { "lands.\n" }
   if not replayed.ends_with(ending) { return false }
   if row.contains("touches") {
     return replayed.contains("touches {word_after(row, "touches")}")

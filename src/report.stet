@@ -45,7 +45,7 @@ fn unreachable_prizes(survey: Survey) -> Text? {
     if survey.reaches(:prize(id)) { continue }
     why = if survey.reaches(:fatal_prize(id))
         and survey.route_to(:fatal_prize(id)).last() is some(:jump(jump)) {
-      "only by falling out of the level, as with {jump.style} {wording.takeoff_range(survey.course, jump)}"
+      "only by dying, as with {jump.style} {wording.takeoff_range(survey.course, jump)}"
     } else {
       "never touched"
     }

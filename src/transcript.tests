@@ -101,7 +101,7 @@ fn outcome(level: Level, ledges: [Ledge], to: Spot) -> Text {
   match to {
     :ledge(_, _) => "lands on {name}"
     :prize(_) => "touches {name}, and lands"
-    :fatal_prize(_) => "touches {name}, and falls out of the level"
+    :fatal_prize(_) => "touches {name}, and dies"
   }
 }
 
@@ -206,7 +206,7 @@ fn Findings.excuses(self, id: Int, reached: [Ledge]) -> List<Text> {
   reached
     .flat_map(ledge => rows_from(@level, @ledges, ledge))
     .filter(row => row.to == :fatal_prize(id))
-    .map(row => "{name} only by falling out of the level, as with {row.takeoff}")
+    .map(row => "{name} only by dying, as with {row.takeoff}")
 }
 
 fn Findings.trap_lines(self, reached: [Ledge], prizes: [Spot]) -> List<Text> {

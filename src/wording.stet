@@ -44,7 +44,7 @@ fn outcome(course: Course, goal: Goal) -> Text {
   match goal {
     :ledge(id) => "lands on {ledge(course, id)}"
     :prize(id) => "touches {prize(course, id)}, and lands"
-    :fatal_prize(id) => "touches {prize(course, id)}, and falls out of the level"
+    :fatal_prize(id) => "touches {prize(course, id)}, and dies"
   }
 }
 
