@@ -86,7 +86,7 @@ pub proof fn covers_the_start(course: Course) {
 pub proof fn covers_each_step(course: Course, x: Int, y: Int) {
   require can_get_to(course, x, y)
   claim every next in x - 1..=x + 1 {
-    if rules.can_stand(course.world.walls.areas, next, y) { can_get_to(course, next, y) }
+    if rules.can_stand(course.world, next, y) { can_get_to(course, next, y) }
   }
 
   claim every id, prize in course.world.prizes.areas {
@@ -110,7 +110,7 @@ pub proof fn covers_each_flight(course: Course, style: Style, x: Int, y: Int, fr
   require frames <= Int.max_value()
 
   spec end = rules.state_after(course.world, style, x, y, frames)
-  spec has_landed = rules.is_standing(course.world, end)
+  spec has_landed = rules.has_landed(course.world, end)
   claim if has_landed { can_get_to(course, end.x, end.y) }
   claim every id, prize in course.world.prizes.areas {
     if rules.touches(course.world, style, x, y, frames, prize) {

@@ -44,7 +44,7 @@ proof fn can_follow(course: Course, from: Size, moves: [Move], via: Size, to: Go
 }
 
 proof fn is_on_a_ledge(course: Course, x: Int, y: Int) {
-  require rules.can_stand(course.world.walls.areas, x, y)
+  require rules.can_stand(course.world, x, y)
   claim any ledge in course.ledges.areas { ledge.has(x, y) }
 
   prove every wall in course.world.walls.areas { wall.top < Int.max_value() } by {

@@ -18,7 +18,7 @@ pub type Course {
   pub readonly start: Size,  // The id of the ledge that the hero starts on.
 }
   claim @world.is_of(@level)
-  claim ledges.are_all(@world.walls.areas, @ledges.areas)
+  claim ledges.are_all(@world, @ledges.areas)
   claim every other: Style {
     @styles.has(other) == style.is_allowed(@level.run_speeds, @level.jump_strengths, other)
   }
@@ -94,8 +94,7 @@ pub fn Course.new(take level: Level) -> Course {
   claim if succeeds { result.level == old level }
 
   // A level is only refused if the hero can't stand at its start.
-  claim succeeds
-    == rules.can_stand(World(old level).walls.areas, (old level).start.x, (old level).start.y)
+  claim succeeds == rules.can_stand(World(old level), (old level).start.x, (old level).start.y)
 
   world = World(level)
   all_ledges = ledges.find_all(world)

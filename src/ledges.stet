@@ -8,10 +8,10 @@ import ./rules
 import ./world { World }
 
 // Whether these are all the ledges, with no place on two of them.
-pub spec fn are_all(walls: [Area], ledges: [Area]) -> Bool {
-  (every ledge in ledges { rules.is_ledge(walls, ledge) })
+pub spec fn are_all(world: World, ledges: [Area]) -> Bool {
+  (every ledge in ledges { rules.is_ledge(world, ledge) })
     and (every x: Int, y: Int {
-      if rules.can_stand(walls, x, y) {
+      if rules.can_stand(world, x, y) {
         any ledge in ledges { ledge.has(x, y) }
       }
     })
@@ -26,7 +26,7 @@ pub spec fn are_apart(areas: [Area]) -> Bool {
 
 // Returns every ledge as an area that's one position high. Ids go from left to right, then upward.
 pub fn find_all(world: World) -> Index {
-  claim are_all(world.walls.areas, result.areas)
+  claim are_all(world, result.areas)
   claim every id in 1..result.areas.size {
     (result.areas[id - 1].left, result.areas[id - 1].bottom)
       <= (result.areas[id].left, result.areas[id].bottom)
@@ -35,7 +35,7 @@ pub fn find_all(world: World) -> Index {
   var ledges = List<Area>()
   rows = surfaces(world.walls.areas)
   for at, surface in rows {
-    invariant every ledge in ledges { rules.is_ledge(world.walls.areas, ledge) }
+    invariant every ledge in ledges { rules.is_ledge(world, ledge) }
     invariant every ledge in ledges {
       any row in rows[..at] { row.contains(ledge) }
     }
@@ -89,7 +89,7 @@ fn open_parts(walls: Index, row: Area) -> List<Area> {
 
   for at, wall in covers {
     invariant left == row.left
-      or left > row.left and rules.is_blocked(walls.areas, left - 1, row.top)
+      or left > row.left and rules.is_inside(walls.areas, left - 1, row.top)
     invariant every done in covers[..at] { done.right < left }
     invariant every part in parts { is_open_part(walls.areas, row, part) and part.right < left }
     invariant is_filled(walls.areas, row, left, parts)

@@ -4,7 +4,7 @@ part of ledges
 // Whether there's a wall just below each position of a row.
 spec fn is_supported(walls: [Area], row: Area) -> Bool {
   row.bottom == row.top
-    and every x in row.left..=row.right { rules.is_blocked(walls, x, row.top - 1) }
+    and every x in row.left..=row.right { rules.is_inside(walls, x, row.top - 1) }
 }
 
 // Whether one of the rows runs along the whole top of a wall.
@@ -27,14 +27,14 @@ spec fn are_in_order(rows: [Area]) -> Bool {
 // Whether a part of a row is clear, and ends only at a wall or where the row does.
 spec fn is_open_part(walls: [Area], row: Area, part: Area) -> Bool {
   row.contains(part)
-    and (every x in part.left..=part.right { not rules.is_blocked(walls, x, row.top) })
-    and (part.left == row.left or rules.is_blocked(walls, part.left - 1, row.top))
-    and (part.right == row.right or rules.is_blocked(walls, part.right + 1, row.top))
+    and (every x in part.left..=part.right { not rules.is_inside(walls, x, row.top) })
+    and (part.left == row.left or rules.is_inside(walls, part.left - 1, row.top))
+    and (part.right == row.right or rules.is_inside(walls, part.right + 1, row.top))
 }
 
 // Whether each position of a row that's left of `end` is in a wall or in one of the parts.
 spec fn is_filled(walls: [Area], row: Area, end: Int, parts: [Area]) -> Bool {
   every x in row.left..end {
-    rules.is_blocked(walls, x, row.top) or any part in parts { part.has(x, row.top) }
+    rules.is_inside(walls, x, row.top) or any part in parts { part.has(x, row.top) }
   }
 }

@@ -9,28 +9,28 @@ pub data Body { x: Int, y: Int, rise: Int }
 pub spec fn Body.state(self) -> State { State { x: @x, y: @y, rise: @rise } }
 
 pub fn is_blocked(world: World, x: Int, y: Int) -> Bool {
-  claim result == rules.is_blocked(world.walls.areas, x, y)
+  claim result == rules.is_inside(world.walls.areas, x, y)
 
   not world.walls.overlapping(Area.at(x, y)).is_empty()
 }
 
 pub fn can_stand(world: World, x: Int, y: Int) -> Bool {
-  claim result == rules.can_stand(world.walls.areas, x, y)
+  claim result == rules.can_stand(world, x, y)
 
   not is_blocked(world, x, y) and is_blocked(world, x, y - 1)
 }
 
 pub fn advance(world: World, body: Body, run: Int) -> Body {
-  proved require not rules.is_blocked(world.walls.areas, body.x, body.y)
+  proved require not rules.is_inside(world.walls.areas, body.x, body.y)
   claim result.state() == rules.next_state(world, run, body.state())
 
   // The hero passes through nothing, on either leg of the frame.
   claim every x in min(body.x, result.x)..=max(body.x, result.x) {
-    not rules.is_blocked(world.walls.areas, x, body.y)
+    not rules.is_inside(world.walls.areas, x, body.y)
   }
 
   claim every y in min(body.y, result.y)..=max(body.y, result.y) {
-    not rules.is_blocked(world.walls.areas, result.x, y)
+    not rules.is_inside(world.walls.areas, result.x, y)
   }
 
   x = slide(world, body.x, body.y, run)
@@ -51,14 +51,14 @@ pub fn prizes_touched(world: World, from: Body, to: Body) -> List<Size> {
 }
 
 fn slide(world: World, x: Int, y: Int, distance: Int) -> Int {
-  proved require not rules.is_blocked(world.walls.areas, x, y)
-  claim result == rules.slide(world.walls.areas, x, y, distance)
+  proved require not rules.is_inside(world.walls.areas, x, y)
+  claim result == rules.slide(world, x, y, distance)
 
   var stop = x + distance
   ids = world.walls.overlapping(Area.between(x, y, x + distance, y))
   for at, id in ids {
     invariant min(x, x + distance) <= stop <= max(x, x + distance)
-    invariant stop == x + distance or rules.is_blocked(world.walls.areas, stop + distance.sign(), y)
+    invariant stop == x + distance or rules.is_inside(world.walls.areas, stop + distance.sign(), y)
     invariant every seen in ids[..at] {
       if distance > 0 {
         stop < world.walls.areas[seen].left
@@ -75,14 +75,14 @@ fn slide(world: World, x: Int, y: Int, distance: Int) -> Int {
 }
 
 fn climb(world: World, x: Int, y: Int, distance: Int) -> Int {
-  proved require not rules.is_blocked(world.walls.areas, x, y)
-  claim result == rules.climb(world.walls.areas, x, y, distance)
+  proved require not rules.is_inside(world.walls.areas, x, y)
+  claim result == rules.climb(world, x, y, distance)
 
   var stop = y + distance
   ids = world.walls.overlapping(Area.between(x, y, x, y + distance))
   for at, id in ids {
     invariant min(y, y + distance) <= stop <= max(y, y + distance)
-    invariant stop == y + distance or rules.is_blocked(world.walls.areas, x, stop + distance.sign())
+    invariant stop == y + distance or rules.is_inside(world.walls.areas, x, stop + distance.sign())
     invariant every seen in ids[..at] {
       if distance > 0 {
         stop < world.walls.areas[seen].bottom

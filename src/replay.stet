@@ -37,11 +37,11 @@ pub fn replay<E>(
   on_frame: fn(Int, Body, [Size]) fails E,
 ) -> Ending {
   require not physics.is_blocked(world, x, y)
-  proved require not rules.is_blocked(world.walls.areas, x, y)
+  proved require not rules.is_inside(world.walls.areas, x, y)
   claim if succeeds {
     rules.lasts(world, style, x, y, result.frames)
       and result.body.state() == rules.state_after(world, style, x, y, result.frames)
-      and result.has_landed == rules.is_standing(world, result.body.state())
+      and result.has_landed == rules.has_landed(world, result.body.state())
   }
 
   // Every frame is handed out once, in order, and as the rules give it.

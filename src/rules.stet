@@ -6,52 +6,52 @@ import ./world { World }
 // Where the hero is, and how far it will try to rise in the next frame.
 pub spec data State { x: Int, y: Int, rise: Int }
 
-pub spec fn is_blocked(walls: [Area], x: Int, y: Int) -> Bool {
-  any wall in walls {
-    wall.left <= x <= wall.right and wall.bottom <= y <= wall.top
+pub spec fn is_inside(areas: [Area], x: Int, y: Int) -> Bool {
+  any area in areas {
+    area.left <= x <= area.right and area.bottom <= y <= area.top
   }
 }
 
-pub spec fn can_stand(walls: [Area], x: Int, y: Int) -> Bool {
-  not is_blocked(walls, x, y) and is_blocked(walls, x, y - 1)
+pub spec fn can_stand(world: World, x: Int, y: Int) -> Bool {
+  not is_inside(world.walls.areas, x, y) and is_inside(world.walls.areas, x, y - 1)
 }
 
 // Whether an area is a row of places to stand that couldn't be any longer.
-pub spec fn is_ledge(walls: [Area], area: Area) -> Bool {
+pub spec fn is_ledge(world: World, area: Area) -> Bool {
   area.bottom == area.top
-    and (every x in area.left..=area.right { can_stand(walls, x, area.top) })
-    and not can_stand(walls, area.left - 1, area.top)
-    and not can_stand(walls, area.right + 1, area.top)
+    and (every x in area.left..=area.right { can_stand(world, x, area.top) })
+    and not can_stand(world, area.left - 1, area.top)
+    and not can_stand(world, area.right + 1, area.top)
 }
 
 // The x at which the hero stops when it tries to move sideways.
-pub spec fn slide(walls: [Area], x: Int, y: Int, distance: Int) -> Int {
+pub spec fn slide(world: World, x: Int, y: Int, distance: Int) -> Int {
   decreases max(distance, -distance)
   claim min(x, x + distance) <= result <= max(x, x + distance)
   claim every passed in min(x, result)..=max(x, result) {
-    passed == x or not is_blocked(walls, passed, y)
+    passed == x or not is_inside(world.walls.areas, passed, y)
   }
 
-  claim result == x + distance or is_blocked(walls, result + unit(distance), y)
+  claim result == x + distance or is_inside(world.walls.areas, result + unit(distance), y)
 
   step = unit(distance)
-  if step == 0 or is_blocked(walls, x + step, y) { return x }
-  slide(walls, x + step, y, distance - step)
+  if step == 0 or is_inside(world.walls.areas, x + step, y) { return x }
+  slide(world, x + step, y, distance - step)
 }
 
 // The y at which the hero stops when it tries to move up or down.
-pub spec fn climb(walls: [Area], x: Int, y: Int, distance: Int) -> Int {
+pub spec fn climb(world: World, x: Int, y: Int, distance: Int) -> Int {
   decreases max(distance, -distance)
   claim min(y, y + distance) <= result <= max(y, y + distance)
   claim every passed in min(y, result)..=max(y, result) {
-    passed == y or not is_blocked(walls, x, passed)
+    passed == y or not is_inside(world.walls.areas, x, passed)
   }
 
-  claim result == y + distance or is_blocked(walls, x, result + unit(distance))
+  claim result == y + distance or is_inside(world.walls.areas, x, result + unit(distance))
 
   step = unit(distance)
-  if step == 0 or is_blocked(walls, x, y + step) { return y }
-  climb(walls, x, y + step, distance - step)
+  if step == 0 or is_inside(world.walls.areas, x, y + step) { return y }
+  climb(world, x, y + step, distance - step)
 }
 
 spec fn unit(distance: Int) -> Int {
@@ -60,8 +60,8 @@ spec fn unit(distance: Int) -> Int {
 
 // One frame: sideways, then up or down, then gravity. A bump ends a rise, but not a run.
 pub spec fn next_state(world: World, run: Int, state: State) -> State {
-  x = slide(world.walls.areas, state.x, state.y, run)
-  y = climb(world.walls.areas, x, state.y, state.rise)
+  x = slide(world, state.x, state.y, run)
+  y = climb(world, x, state.y, state.rise)
   rise = if y == state.y + state.rise { state.rise } else { 0 }
   State { x, y, rise: rise - world.gravity }
 }
@@ -76,8 +76,8 @@ spec fn spans(from: Int, to: Int, low: Int, high: Int) -> Bool {
   min(from, to) <= high and low <= max(from, to)
 }
 
-pub spec fn is_standing(world: World, state: State) -> Bool {
-  is_blocked(world.walls.areas, state.x, state.y - 1)
+pub spec fn has_landed(world: World, state: State) -> Bool {
+  is_inside(world.walls.areas, state.x, state.y - 1)
 }
 
 // The state after some frames of a flight that takes off from (x, y).
@@ -91,7 +91,7 @@ pub spec fn is_airborne(world: World, style: Style, x: Int, y: Int, frames: Int)
   if frames <= 0 { return true }
   state = state_after(world, style, x, y, frames)
   is_airborne(world, style, x, y, frames - 1)
-    and not is_standing(world, state)
+    and not has_landed(world, state)
     and state.y >= world.lowest
 }
 

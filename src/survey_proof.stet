@@ -186,8 +186,8 @@ proof fn fits_its_ledge(course: Course, jump: Jump) {
   prove course.works(jump.from, jump.style, jump.last, jump.goal)
 
   spec ledge = course.ledges.areas[jump.from]
-  prove rules.can_stand(course.world.walls.areas, jump.first, ledge.top)
-  prove rules.can_stand(course.world.walls.areas, jump.last, ledge.top)
+  prove rules.can_stand(course.world, jump.first, ledge.top)
+  prove rules.can_stand(course.world, jump.last, ledge.top)
   prove every wall in course.world.walls.areas {
     -(1 << 32) < wall.left and wall.right < 1 << 32
   } by {

@@ -27,7 +27,7 @@ pub data Bundle {
 pub spec fn Bundle.describes(self, world: World, style: Style, x: Int, y: Int) -> Bool {
   end = rules.state_after(world, style, x, y, @frames)
   rules.lasts(world, style, x, y, @frames)
-    and rules.is_standing(world, end) == (@landing is not none)
+    and rules.has_landed(world, end) == (@landing is not none)
     and (if @landing is some(area) {
       area.left <= end.x <= area.right and area.bottom == end.y == area.top
     } else {
@@ -64,7 +64,7 @@ pub fn sweep(world: World, style: Style, ledge: Area) -> List<Bundle> {
 }
 
 fn trace_bundle(world: World, style: Style, x: Int, y: Int, max_slack: Int) -> Bundle {
-  proved require max_slack >= 0 and not rules.is_blocked(world.walls.areas, x, y)
+  proved require max_slack >= 0 and not rules.is_inside(world.walls.areas, x, y)
   claim result.first == x and x <= result.last <= x + max_slack
   claim every takeoff in x..=result.last { result.describes(world, style, takeoff, y) }
 

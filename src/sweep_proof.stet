@@ -21,47 +21,46 @@ spec fn moves_alike(world: World, run: Int, state: State, offset: Int) -> Bool {
   other = shifted(state, offset)
   other_next = shifted(next, if next.x == state.x + run { offset } else { 0 })
   rules.next_state(world, run, other) == other_next
-    and rules.is_standing(world, other_next) == rules.is_standing(world, next)
+    and rules.has_landed(world, other_next) == rules.has_landed(world, next)
     and every prize in world.prizes.areas {
       rules.frame_touches(prize, other, other_next) == rules.frame_touches(prize, state, next)
     }
 }
 
 proof fn copies_move_alike(world: World, run: Int, state: State, slack: Int, offset: Int) {
-  require 0 <= offset <= slack and not rules.is_blocked(world.walls.areas, state.x, state.y)
+  require 0 <= offset <= slack and not rules.is_inside(world.walls.areas, state.x, state.y)
   require every wall in world.walls.areas { treats_alike(wall, state, run, slack) }
   require every prize in world.prizes.areas { treats_alike(prize, state, run, slack) }
   claim moves_alike(world, run, state, offset)
 
-  walls = world.walls.areas
-  x = rules.slide(walls, state.x, state.y, run)
-  slides_alike(walls, state.x, state.y, run, offset)
-  if x == state.x + run { climbs_alike(walls, x, state.y, state.rise, offset) }
+  x = rules.slide(world, state.x, state.y, run)
+  slides_alike(world, state.x, state.y, run, offset)
+  if x == state.x + run { climbs_alike(world, x, state.y, state.rise, offset) }
 }
 
-proof fn slides_alike(walls: [Area], x: Int, y: Int, run: Int, offset: Int) {
-  require offset >= 0 and not rules.is_blocked(walls, x, y)
-  require every wall in walls {
+proof fn slides_alike(world: World, x: Int, y: Int, run: Int, offset: Int) {
+  require offset >= 0 and not rules.is_inside(world.walls.areas, x, y)
+  require every wall in world.walls.areas {
     if wall.bottom <= y <= wall.top {
       not has_edge(wall, x, x + offset) and not has_edge(wall, x + run, x + run + offset)
     }
   }
 
-  spec stop = rules.slide(walls, x, y, run)
-  claim rules.slide(walls, x + offset, y, run) == if stop == x + run { stop + offset } else { stop }
+  spec stop = rules.slide(world, x, y, run)
+  claim rules.slide(world, x + offset, y, run) == if stop == x + run { stop + offset } else { stop }
 }
 
-proof fn climbs_alike(walls: [Area], x: Int, y: Int, rise: Int, offset: Int) {
+proof fn climbs_alike(world: World, x: Int, y: Int, rise: Int, offset: Int) {
   decreases max(rise, -rise)
   require offset >= 0
-  require every wall in walls {
+  require every wall in world.walls.areas {
     wall.top < min(y, y + rise)
       or wall.bottom > max(y, y + rise)
       or not has_edge(wall, x, x + offset)
   }
 
-  claim rules.climb(walls, x + offset, y, rise) == rules.climb(walls, x, y, rise)
+  claim rules.climb(world, x + offset, y, rise) == rules.climb(world, x, y, rise)
 
-  if rise > 0 { climbs_alike(walls, x, y + 1, rise - 1, offset) }
-  if rise < 0 { climbs_alike(walls, x, y - 1, rise + 1, offset) }
+  if rise > 0 { climbs_alike(world, x, y + 1, rise - 1, offset) }
+  if rise < 0 { climbs_alike(world, x, y - 1, rise + 1, offset) }
 }

@@ -40,7 +40,7 @@ pub spec fn is_achieved_in(
   goal: Goal,
 ) -> Bool {
   end = rules.state_after(world, style, x, y, frames)
-  has_landed = rules.is_standing(world, end)
+  has_landed = rules.has_landed(world, end)
   prizes = world.prizes.areas
   match goal {
     :ledge(id) => has_landed
