@@ -19,6 +19,7 @@ pub data Hero { width: Positive, height: Positive }
 pub data Point { x: Position, y: Position }
 pub data Solid { name: Name?, x: Coordinate, y: Coordinate, width: Positive, height: Positive }
 pub data Prize { name: Name, x: Coordinate, y: Coordinate, width: Positive, height: Positive }
+pub data Hazard { name: Name, x: Coordinate, y: Coordinate, width: Positive, height: Positive }
 
 type RunSpeeds = List<Speed> where it.size > 0, "must list at least one speed"
 type JumpStrengths = List<Positive> where it.size > 0, "must list at least one strength"
@@ -31,6 +32,7 @@ pub data Level {
   start: Point,
   solids: List<Solid>,
   prizes: List<Prize> = [],
+  hazards: List<Hazard> = [],
 }
 
 Level is Json

@@ -9,6 +9,10 @@ const source = """
     "prizes": [
       \{"name": "key", "x": 1, "y": 6, "width": 1, "height": 1},
       \{"name": "door", "x": 8, "y": 0, "width": 2, "height": 4}
+    ],
+    "hazards": [
+      \{"name": "saw", "x": 3, "y": 0, "width": 1, "height": 1},
+      \{"name": "saw", "x": 5, "y": 0, "width": 1, "height": 2}
     ]
   }
   """
@@ -25,6 +29,7 @@ test "reads a level" {
   expect level.start == Point { x: -5, y: 0 }
   expect level.solids == [Solid { name: none, x: -10, y: -1, width: 20, height: 1 }]
   expect level.prizes.map(prize => prize.name) == ["key", "door"]
+  expect level.hazards.map(hazard => (hazard.name, hazard.x)) == [("saw", 3), ("saw", 5)]
 }
 
 test "says which value is wrong, and why" {
@@ -38,4 +43,6 @@ test "says which value is wrong, and why" {
   expect complaint("prizes", "prises") == "line 8: prises isn't allowed here. Did you mean prizes?"
   expect complaint("door", `a\nb`) == `"prizes[1].name": must be printable text, and not blank`
   expect complaint("door", "key") == "two prizes are named key"
+  expect complaint(`"name": "saw", `, "") == `"hazards[0].name": is needed`
+  expect complaint("saw", " ") == `"hazards[0].name": must be printable text, and not blank`
 }

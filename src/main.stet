@@ -87,9 +87,11 @@ fn print_replay(course: Course, takeoff: Takeoff) {
     Console.print(line)
   })
 
-  Console.print(
-    if ending.has_landed { "The hero lands." } else { "The hero falls out of the level." }
-  )
+  match ending.fate {
+    :landed => Console.print("The hero lands.")
+    :killed(hazard) => Console.print("The hero dies on {wording.hazard(course, hazard)}.")
+    :fallen_out => Console.print("The hero falls out of the level.")
+  }
 }
 
 fn execute(command: Command) -> u8 {

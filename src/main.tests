@@ -1,8 +1,8 @@
 // These tests run the real main on a simulated machine.
 import json
 import server/scenarios { CommandResult, run_command }
-import ./level { Level }
-import ./samples { level_of, random_level, solid }
+import ./level { Hero, Level }
+import ./samples { hazard, level_of, prize, random_level, solid }
 import ./transcript { lines_of }
 
 const cave: [u8] = embed "../examples/cave.json"
@@ -233,5 +233,44 @@ test "bad input is refused" with scenarios {
     expect run_command("replay - {takeoff}", input: `{"gravity": 0}`)
       == refused(`-: "gravity": must be 1 to 1000000000`)
     expect run_command("replay cave.json").exit_code == 2
+  })
+}
+
+// A hero who is 2 wide and 3 high, and whose jump rises 4 + 3 + 2 + 1 units.
+fn with_tall_hero(level: Level, scene: fn()) {
+  with_level(Level { ..level, hero: Hero { width: 2, height: 3 }, jump_strengths: [4] }, scene)
+}
+
+const floor = solid(0, -2, 40, 2)
+
+test "replay ends at the position of death, and names the first hazard there" with scenarios {
+  prizes = [prize("coin", 10, 2), prize("gem", 11, 2)]
+  hazards = [hazard("beam", 10, 1, 1, 20), hazard("spikes", 10, 0, 4, 1)]
+  with_tall_hero(level_of([floor], prizes, hazards), () => {
+    expect run_command("replay level.json --x 0 --y 0 --run 20 --jump 4") == printed("""
+      frame 0: x 0, y 0
+      frame 1: x 9, y 0, touches coin
+      The hero dies on beam.
+      """)
+  })
+}
+
+test "a fall goes on down to a hazard that's below every solid" with scenarios {
+  with_tall_hero(level_of([floor], hazards: [hazard("lava", 40, -30, 60, 2)]), () => {
+    expect run_command("replay level.json --x 39 --y 0 --run 2 --jump 0") == printed("""
+      frame 0: x 39, y 0
+      frame 1: x 41, y 0
+      frame 2: x 43, y -1
+      frame 3: x 45, y -3
+      frame 4: x 47, y -6
+      frame 5: x 49, y -10
+      frame 6: x 51, y -15
+      frame 7: x 53, y -21
+      frame 8: x 55, y -28
+      frame 9: x 57, y -29
+      The hero dies on lava.
+      """)
+    expect run_command("replay level.json --x -1 --y 0 --run -2 --jump 0").stdout
+      .ends_with("frame 9: x -19, y -36\nThe hero falls out of the level.\n")
   })
 }

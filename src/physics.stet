@@ -1,5 +1,6 @@
 // Moves the hero through one frame.
 import ./area { Area }
+import ./index { Index }
 import ./rules { State }
 import ./world { World }
 
@@ -8,10 +9,29 @@ pub data Body { x: Int, y: Int, rise: Int }
 
 pub spec fn Body.state(self) -> State { State { x: @x, y: @y, rise: @rise } }
 
+// How a flight ends.
+pub type Fate = landed | killed(hazard: Size) | fallen_out
+
+pub spec fn Fate.is_true_of(self, world: World, state: State) -> Bool {
+  match self {
+    :landed => rules.has_landed(world, state)
+    :killed(hazard) => rules.is_first_hazard(world, state.x, state.y, hazard)
+    :fallen_out => state.y < world.lowest
+  }
+}
+
 pub fn is_blocked(world: World, x: Int, y: Int) -> Bool {
   claim result == rules.is_inside(world.walls.areas, x, y)
 
   not world.walls.overlapping(Area.at(x, y)).is_empty()
+}
+
+// The id of the first hazard that the hero overlaps here.
+pub fn hazard_at(world: World, x: Int, y: Int) -> Size? {
+  claim (result is not none) == rules.is_deadly(world, x, y)
+  claim if result is some(id) { rules.is_first_hazard(world, x, y, id) }
+
+  world.hazards.overlapping(Area.at(x, y)).min()
 }
 
 pub fn can_stand(world: World, x: Int, y: Int) -> Bool {
@@ -33,10 +53,30 @@ pub fn advance(world: World, body: Body, run: Int) -> Body {
     not rules.is_inside(world.walls.areas, result.x, y)
   }
 
+  // Nor does it get past a hazard: if it overlaps one on the way, that's where the frame ends.
+  claim every x in min(body.x, result.x)..=max(body.x, result.x) {
+    if rules.is_deadly(world, x, body.y) { result.x == x and result.y == body.y }
+  }
+
+  claim every y in min(body.y, result.y)..=max(body.y, result.y) {
+    if rules.is_deadly(world, result.x, y) { result.y == y }
+  }
+
   x = slide(world, body.x, body.y, run)
   y = climb(world, x, body.y, body.rise)
   is_bumped = y != body.y + body.rise
   Body { x, y, rise: (if is_bumped { 0 } else { body.rise }) - world.gravity }
+}
+
+// How a flight ends if a frame leaves the hero like this, or none if it goes on.
+pub fn fate_of(world: World, body: Body) -> Fate? {
+  claim (result is none) == rules.flies_on(world, body.state())
+  claim (result is some(:landed)) == rules.has_landed(world, body.state())
+  claim if result is some(fate) { fate.is_true_of(world, body.state()) }
+
+  if hazard_at(world, body.x, body.y) is some(hazard) { return :killed(hazard) }
+  if is_blocked(world, body.x, body.y - 1) { return :landed }
+  if body.y < world.lowest { :fallen_out } else { none }
 }
 
 // Returns the ids of the prizes that the hero touches in a frame. One may be listed twice.
@@ -55,23 +95,8 @@ fn slide(world: World, x: Int, y: Int, distance: Int) -> Int {
   claim result == rules.slide(world, x, y, distance)
 
   var stop = x + distance
-  ids = world.walls.overlapping(Area.between(x, y, x + distance, y))
-  for at, id in ids {
-    invariant min(x, x + distance) <= stop <= max(x, x + distance)
-    invariant stop == x + distance or rules.is_inside(world.walls.areas, stop + distance.sign(), y)
-    invariant every seen in ids[..at] {
-      if distance > 0 {
-        stop < world.walls.areas[seen].left
-      } else {
-        stop > world.walls.areas[seen].right
-      }
-    }
-
-    wall = world.walls.areas[id]
-    stop = if distance > 0 { min(stop, wall.left - 1) } else { max(stop, wall.right + 1) }
-  }
-
-  stop
+  if first_x_inside(world.walls, x, stop, y) is some(wall) { stop = wall - distance.sign() }
+  first_x_inside(world.hazards, x, stop, y) else stop
 }
 
 fn climb(world: World, x: Int, y: Int, distance: Int) -> Int {
@@ -79,21 +104,46 @@ fn climb(world: World, x: Int, y: Int, distance: Int) -> Int {
   claim result == rules.climb(world, x, y, distance)
 
   var stop = y + distance
-  ids = world.walls.overlapping(Area.between(x, y, x, y + distance))
-  for at, id in ids {
-    invariant min(y, y + distance) <= stop <= max(y, y + distance)
-    invariant stop == y + distance or rules.is_inside(world.walls.areas, x, stop + distance.sign())
-    invariant every seen in ids[..at] {
-      if distance > 0 {
-        stop < world.walls.areas[seen].bottom
-      } else {
-        stop > world.walls.areas[seen].top
-      }
-    }
+  if first_y_inside(world.walls, x, y, stop) is some(wall) { stop = wall - distance.sign() }
+  first_y_inside(world.hazards, x, y, stop) else stop
+}
 
-    wall = world.walls.areas[id]
-    stop = if distance > 0 { min(stop, wall.bottom - 1) } else { max(stop, wall.top + 1) }
+// The first position that's inside one of the areas, on the way along a row.
+fn first_x_inside(index: Index, from: Int, to: Int, y: Int) -> Int? {
+  claim if result is some(x) {
+    min(from, to) <= x <= max(from, to) and rules.is_inside(index.areas, x, y)
   }
 
-  stop
+  claim every x in min(from, to)..=max(from, to) {
+    if rules.is_inside(index.areas, x, y) {
+      result is some(first) and min(from, x) <= first <= max(from, x)
+    }
+  }
+
+  ids = index.overlapping(Area.between(from, y, to, y))
+  if from <= to {
+    max(from, index.areas[try ids.min_by(id => index.areas[id].left)].left)
+  } else {
+    min(from, index.areas[try ids.max_by(id => index.areas[id].right)].right)
+  }
+}
+
+// The same, on the way up or down a column.
+fn first_y_inside(index: Index, x: Int, from: Int, to: Int) -> Int? {
+  claim if result is some(y) {
+    min(from, to) <= y <= max(from, to) and rules.is_inside(index.areas, x, y)
+  }
+
+  claim every y in min(from, to)..=max(from, to) {
+    if rules.is_inside(index.areas, x, y) {
+      result is some(first) and min(from, y) <= first <= max(from, y)
+    }
+  }
+
+  ids = index.overlapping(Area.between(x, from, x, to))
+  if from <= to {
+    max(from, index.areas[try ids.min_by(id => index.areas[id].bottom)].bottom)
+  } else {
+    min(from, index.areas[try ids.max_by(id => index.areas[id].top)].top)
+  }
 }

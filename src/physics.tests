@@ -1,5 +1,5 @@
 import ./level { Hero, Level }
-import ./samples { level_of, prize, solid }
+import ./samples { hazard, level_of, prize, solid }
 
 test "a frame moves sideways, then up, and then gravity pulls" {
   open = World(level_of([]))
@@ -21,4 +21,37 @@ test "the thinnest solids stop the fastest hero" {
 test "a prize is touched on the way, and not across the corner" {
   world = World(level_of([], [prize("along", 2, 0), prize("up", 4, 2), prize("across", 2, 2)]))
   expect prizes_touched(world, Body { x: 0, y: 0, rise: 4 }, Body { x: 4, y: 4, rise: 3 }) == [0, 1]
+}
+
+test "the thinnest hazards kill the fastest hero, at the first position that overlaps them" {
+  cage = [
+    hazard("west", -9, -9, 1, 19),
+    hazard("east", 9, -9, 1, 19),
+    hazard("low", -9, -9, 19, 1),
+    hazard("high", -9, 9, 19, 1),
+  ]
+  world = World(Level { ..level_of([], hazards: cage), hero: Hero { width: 2, height: 3 } })
+  fast = 1_000_000_000
+  (run, rise, x, y, killer) =
+    each((-fast, fast, -9, 0, 0), (fast, fast, 8, 0, 1), (0, -fast, 0, -9, 2), (0, fast, 0, 7, 3))
+  end = advance(world, Body { x: 0, y: 0, rise }, run)
+  expect (end.x, end.y) == (x, y)
+  expect fate_of(world, end) == :killed(killer)
+}
+
+test "sharing an edge with a hazard is safe, and so is a wall in front of one" {
+  hazards = [
+    hazard("below", 0, -1, 9, 1),
+    hazard("above", 0, 1, 4, 1),
+    hazard("behind", 5, 0, 1, 9),
+  ]
+  world = World(level_of([solid(5, 0, 1, 9)], hazards: hazards))
+  end = advance(world, Body { x: 0, y: 0, rise: 3 }, 9)
+  expect end == Body { x: 4, y: 3, rise: 2 } and fate_of(world, end) is none
+}
+
+test "a hero who comes down on spikes dies, though there's a floor under them" {
+  world = World(level_of([solid(0, -1, 9, 1)], hazards: [hazard("spikes", 4, 0, 1, 1)]))
+  expect fate_of(world, advance(world, Body { x: 3, y: 2, rise: -5 }, 1)) == :killed(0)
+  expect fate_of(world, advance(world, Body { x: 3, y: 2, rise: -5 }, 2)) == :landed
 }

@@ -1,10 +1,10 @@
 // Plays one jump, frame by frame.
-import ./physics { Body }
+import ./physics { Body, Fate }
 import ./rules
 import ./style { Style }
 import ./world { World }
 
-pub data Ending { frames: Int, body: Body, has_landed: Bool }
+pub data Ending { frames: Int, body: Body, fate: Fate }
 
 // Whether a flight has this frame, the hero is there after it, and just these prizes are first
 // touched in it.
@@ -41,7 +41,8 @@ pub fn replay<E>(
   claim if succeeds {
     rules.lasts(world, style, x, y, result.frames)
       and result.body.state() == rules.state_after(world, style, x, y, result.frames)
-      and result.has_landed == rules.has_landed(world, result.body.state())
+      and result.fate.is_true_of(world, result.body.state())
+      and (result.fate is :landed) == rules.has_landed(world, result.body.state())
   }
 
   // Every frame is handed out once, in order, and as the rules give it.
@@ -63,8 +64,7 @@ pub fn replay<E>(
     frames += 1
     prizes = add_new(edit touched, physics.prizes_touched(world, body, next))
     hand_out(frames, next, prizes, on_frame)
-    has_landed = physics.is_blocked(world, next.x, next.y - 1)
-    if has_landed or next.y < world.lowest { return Ending { frames, body: next, has_landed } }
+    if physics.fate_of(world, next) is some(fate) { return Ending { frames, body: next, fate } }
     body = next
   }
 }

@@ -12,7 +12,7 @@ fn flight_of(level: Level, x: Int, y: Int, style: Style) -> model.Flight {
 
   model.Flight {
     path,
-    has_landed: ending.has_landed,
+    has_landed: ending.fate is :landed,
     prizes: Set.of(first_touches.keys()),
     first_touches,
   }

@@ -12,6 +12,15 @@ pub spec fn is_inside(areas: [Area], x: Int, y: Int) -> Bool {
   }
 }
 
+pub spec fn is_deadly(world: World, x: Int, y: Int) -> Bool { is_inside(world.hazards.areas, x, y) }
+
+// Whether this is the first hazard, in the level's order, that the hero overlaps.
+pub spec fn is_first_hazard(world: World, x: Int, y: Int, id: Int) -> Bool {
+  world.hazards.areas.get(id) is some(hazard)
+    and hazard.has(x, y)
+    and every earlier in 0..id { not world.hazards.areas[earlier].has(x, y) }
+}
+
 pub spec fn can_stand(world: World, x: Int, y: Int) -> Bool {
   not is_inside(world.walls.areas, x, y) and is_inside(world.walls.areas, x, y - 1)
 }
@@ -24,7 +33,7 @@ pub spec fn is_ledge(world: World, area: Area) -> Bool {
     and not can_stand(world, area.right + 1, area.top)
 }
 
-// The x at which the hero stops when it tries to move sideways.
+// The x at which the hero stops when it tries to move sideways. A dead hero goes no further.
 pub spec fn slide(world: World, x: Int, y: Int, distance: Int) -> Int {
   decreases max(distance, -distance)
   claim min(x, x + distance) <= result <= max(x, x + distance)
@@ -32,10 +41,16 @@ pub spec fn slide(world: World, x: Int, y: Int, distance: Int) -> Int {
     passed == x or not is_inside(world.walls.areas, passed, y)
   }
 
-  claim result == x + distance or is_inside(world.walls.areas, result + unit(distance), y)
+  claim every passed in min(x, result)..=max(x, result) {
+    passed == result or not is_deadly(world, passed, y)
+  }
+
+  claim result == x + distance
+    or is_deadly(world, result, y)
+    or is_inside(world.walls.areas, result + unit(distance), y)
 
   step = unit(distance)
-  if step == 0 or is_inside(world.walls.areas, x + step, y) { return x }
+  if step == 0 or is_deadly(world, x, y) or is_inside(world.walls.areas, x + step, y) { return x }
   slide(world, x + step, y, distance - step)
 }
 
@@ -47,10 +62,16 @@ pub spec fn climb(world: World, x: Int, y: Int, distance: Int) -> Int {
     passed == y or not is_inside(world.walls.areas, x, passed)
   }
 
-  claim result == y + distance or is_inside(world.walls.areas, x, result + unit(distance))
+  claim every passed in min(y, result)..=max(y, result) {
+    passed == result or not is_deadly(world, x, passed)
+  }
+
+  claim result == y + distance
+    or is_deadly(world, x, result)
+    or is_inside(world.walls.areas, x, result + unit(distance))
 
   step = unit(distance)
-  if step == 0 or is_inside(world.walls.areas, x, y + step) { return y }
+  if step == 0 or is_deadly(world, x, y) or is_inside(world.walls.areas, x, y + step) { return y }
   climb(world, x, y + step, distance - step)
 }
 
@@ -77,7 +98,14 @@ spec fn spans(from: Int, to: Int, low: Int, high: Int) -> Bool {
 }
 
 pub spec fn has_landed(world: World, state: State) -> Bool {
-  is_inside(world.walls.areas, state.x, state.y - 1)
+  not is_deadly(world, state.x, state.y) and is_inside(world.walls.areas, state.x, state.y - 1)
+}
+
+// Whether a frame has left the hero neither landed, nor dead, nor fallen out of the level.
+pub spec fn flies_on(world: World, state: State) -> Bool {
+  not has_landed(world, state)
+    and not is_deadly(world, state.x, state.y)
+    and state.y >= world.lowest
 }
 
 // The state after some frames of a flight that takes off from (x, y).
@@ -86,13 +114,11 @@ pub spec fn state_after(world: World, style: Style, x: Int, y: Int, frames: Int)
   next_state(world, style.run, state_after(world, style, x, y, frames - 1))
 }
 
-// Whether the hero has neither landed nor fallen out of the level in a flight's first frames.
+// Whether a flight goes on after each of its first frames.
 pub spec fn is_airborne(world: World, style: Style, x: Int, y: Int, frames: Int) -> Bool {
   if frames <= 0 { return true }
-  state = state_after(world, style, x, y, frames)
   is_airborne(world, style, x, y, frames - 1)
-    and not has_landed(world, state)
-    and state.y >= world.lowest
+    and flies_on(world, state_after(world, style, x, y, frames))
 }
 
 // Whether a flight ends in exactly this frame.

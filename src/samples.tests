@@ -1,6 +1,6 @@
 // Levels for the tests.
 import random
-import ./level { Hero, Level, Point, Prize, Solid }
+import ./level { Hazard, Hero, Level, Point, Prize, Solid }
 
 pub fn solid(x: Int, y: Int, width: Int, height: Int) -> Solid {
   Solid { name: none, x, y, width, height }
@@ -8,8 +8,12 @@ pub fn solid(x: Int, y: Int, width: Int, height: Int) -> Solid {
 
 pub fn prize(name: Str, x: Int, y: Int) -> Prize { Prize { name, x, y, width: 1, height: 1 } }
 
+pub fn hazard(name: Str, x: Int, y: Int, width: Int, height: Int) -> Hazard {
+  Hazard { name, x, y, width, height }
+}
+
 // A hero of one unit, who starts at (0, 0), and whose jump rises 3 + 2 + 1 units.
-pub fn level_of(solids: [Solid], prizes: [Prize] = []) -> Level {
+pub fn level_of(solids: [Solid], prizes: [Prize] = [], hazards: [Hazard] = []) -> Level {
   Level {
     hero: Hero { width: 1, height: 1 },
     gravity: 1,
@@ -18,6 +22,7 @@ pub fn level_of(solids: [Solid], prizes: [Prize] = []) -> Level {
     start: Point { x: 0, y: 0 },
     solids,
     prizes,
+    hazards,
   }
 }
 

@@ -1,9 +1,10 @@
 // Traces a jump from every position of a ledge, without trying each one.
 //
 // Flights from neighboring positions are copies of each other, a unit apart, until the edge of a
-// wall or a prize comes between them. So one flight is traced, and each frame narrows its slack:
-// how much further right the takeoff could be with no such edge in between. A wall that stops the
-// flight stops all its copies at the same position, and from then on they're one flight.
+// solid, a prize or a hazard comes between them. So one flight is traced, and each frame narrows
+// its slack: how much further right the takeoff could be with no such edge in between. A wall that
+// stops the flight stops all its copies at the same position, and from then on they're one flight.
+// A hazard that kills it kills them all in the same frame.
 part sweep_proof
 
 import ./area { Area }
@@ -19,7 +20,7 @@ pub data Bundle {
   first: Int,
   last: Int,
   frames: Int,
-  landing: Area?,  // This is none if they fall out of the level.
+  landing: Area?,  // This is none if they die, on a hazard or by falling out of the level.
   prizes: Set<Size>,
 }
 
@@ -88,6 +89,7 @@ fn trace_bundle(world: World, style: Style, x: Int, y: Int, max_slack: Int) -> B
     if not has_merged {
       slack = narrow(world.walls, body, style.run, slack)
       slack = narrow(world.prizes, body, style.run, slack)
+      slack = narrow(world.hazards, body, style.run, slack)
       prove every takeoff in x..=x + slack {
         moves_alike(world, style.run, body.state(), takeoff - x)
       } by {
@@ -99,10 +101,14 @@ fn trace_bundle(world: World, style: Style, x: Int, y: Int, max_slack: Int) -> B
     frames += 1
     has_merged = has_merged or next.x != body.x + style.run
     prizes.extend(physics.prizes_touched(world, body, next))
-    has_landed = physics.is_blocked(world, next.x, next.y - 1)
-    if has_landed or next.y < world.lowest {
+    if physics.fate_of(world, next) is some(fate) {
       right = if has_merged { next.x } else { next.x + slack }
-      landing = if has_landed { some(Area.between(next.x, next.y, right, next.y)) } else { none }
+      landing = if fate is :landed {
+        some(Area.between(next.x, next.y, right, next.y))
+      } else {
+        none
+      }
+
       return Bundle { first: x, last: x + slack, frames, landing, prizes }
     }
 

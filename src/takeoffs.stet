@@ -11,7 +11,7 @@ import ./world { World }
 pub type Goal =
   | ledge(Size)        // Land on this ledge.
   | prize(Size)        // Touch this prize, and land somewhere.
-  | fatal_prize(Size)  // Touch this prize, and fall out of the level.
+  | fatal_prize(Size)  // Touch this prize, and die, on a hazard or by falling out of the level.
 
 pub data Takeoffs { first: Int, last: Int, goal: Goal }
 

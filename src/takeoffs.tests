@@ -1,7 +1,7 @@
 import ./ledges
 import ./level { Level }
 import ./model
-import ./samples { level_of, prize, random_level, solid }
+import ./samples { hazard, level_of, prize, random_level, solid }
 
 // The intervals of one jump from the leftmost ledge. It's back at its own height after 14 units,
 // and goes 2 more before it drops, since a frame moves sideways first.
@@ -23,6 +23,20 @@ test "a prize is safe only from the takeoffs that also land" {
     Takeoffs { first: 2, last: 3, goal: :fatal_prize(0) },
     Takeoffs { first: 4, last: 9, goal: :ledge(1) },
     Takeoffs { first: 4, last: 6, goal: :prize(0) },
+  ]
+}
+
+test "deaths on a hazard and by falling share an interval" {
+  level = level_of([solid(0, -1, 10, 1)], [prize("gem", 12, 6)], [hazard("lava", 20, -3, 2, 2)])
+  expect first_takeoffs(level) == [Takeoffs { first: 2, last: 6, goal: :fatal_prize(0) }]
+}
+
+test "a hazard in the air splits an interval" {
+  level =
+    level_of([solid(0, -1, 10, 1), solid(14, -1, 20, 1)], hazards: [hazard("saw", 18, 1, 1, 1)])
+  expect first_takeoffs(level) == [
+    Takeoffs { first: 0, last: 3, goal: :ledge(1) },
+    Takeoffs { first: 5, last: 9, goal: :ledge(1) },
   ]
 }
 

@@ -25,6 +25,8 @@ pub fn extent(course: Course, id: Size) -> Text {
 
 pub fn prize(course: Course, id: Size) -> Text { course.level.prizes[id].name }
 
+pub fn hazard(course: Course, id: Size) -> Text { course.level.hazards[id].name }
+
 pub fn margin(positions: Int) -> Text {
   if positions == no_risk { "no timing" } else { positions.with_noun("position", "positions") }
 }

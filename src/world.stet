@@ -4,15 +4,17 @@ import ./area { Area }
 import ./index { Index }
 import ./level { Hero, Level, Positive }
 
-// Walls are all the solids, floors and ceilings included. Walls and prizes keep the level's order.
+// Walls are all the solids, floors and ceilings included. Each index keeps the level's order.
 pub type World {
   pub readonly walls: Index,
   pub readonly prizes: Index,
+  pub readonly hazards: Index,
   pub readonly gravity: Positive,
   pub readonly lowest: Int,  // A hero who is below this has fallen out of the level.
 }
   claim every wall in @walls.areas { @lowest <= wall.bottom }
   claim every prize in @prizes.areas { @lowest <= prize.bottom }
+  claim every hazard in @hazards.areas { @lowest <= hazard.bottom }
 
 // Whether this is the world of that level.
 pub spec fn World.is_of(self, level: Level) -> Bool {
@@ -20,14 +22,18 @@ pub spec fn World.is_of(self, level: Level) -> Bool {
   @gravity == level.gravity
     and @walls.areas.size == level.solids.size
     and @prizes.areas.size == level.prizes.size
+    and @hazards.areas.size == level.hazards.size
     and (every id, solid in level.solids {
       is_grown(@walls.areas[id], hero, solid.x, solid.y, solid.width, solid.height)
     })
     and (every id, prize in level.prizes {
       is_grown(@prizes.areas[id], hero, prize.x, prize.y, prize.width, prize.height)
     })
+    and (every id, hazard in level.hazards {
+      is_grown(@hazards.areas[id], hero, hazard.x, hazard.y, hazard.width, hazard.height)
+    })
     and (@lowest == level.start.y
-      or any area in @walls.areas + @prizes.areas { @lowest == area.bottom })
+      or any area in @walls.areas + @prizes.areas + @hazards.areas { @lowest == area.bottom })
 }
 
 // Whether an area has just the positions at which the hero overlaps a rectangle. Sharing an edge
@@ -48,10 +54,19 @@ pub fn World.new(level: Level) -> World {
   hero = level.hero
   walls = level.solids.map(solid => grown(hero, solid.x, solid.y, solid.width, solid.height))
   prizes = level.prizes.map(prize => grown(hero, prize.x, prize.y, prize.width, prize.height))
+  hazards =
+    level.hazards.map(hazard => grown(hero, hazard.x, hazard.y, hazard.width, hazard.height))
   var lowest: Int = level.start.y
   for wall in walls { lowest = min(lowest, wall.bottom) }
   for prize in prizes { lowest = min(lowest, prize.bottom) }
-  World { walls: Index(walls), prizes: Index(prizes), gravity: level.gravity, lowest }
+  for hazard in hazards { lowest = min(lowest, hazard.bottom) }
+  World {
+    walls: Index(walls),
+    prizes: Index(prizes),
+    hazards: Index(hazards),
+    gravity: level.gravity,
+    lowest,
+  }
 }
 
 fn grown(hero: Hero, x: Int, y: Int, width: Positive, height: Positive) -> Area {
