@@ -1,8 +1,10 @@
 // A level with its ledges found, and the jumps that lead from each.
+import system
 import ./area { Area }
 import ./index { Index }
 import ./ledges
 import ./level { Level }
+import ./physics
 import ./routes { no_risk }
 import ./rules
 import ./style { Style }
@@ -79,11 +81,12 @@ pub spec fn Course.needs_no_jump(self, from: Size, goal: Goal) -> Bool {
   }
 }
 
-pub type BadStart = inside_a_solid | in_the_air
+pub type BadStart = on_a_hazard(name: Text) | inside_a_solid | in_the_air
 
 pub BadStart is Shown {
   fn text(self) -> LogLine {
     match self {
+      :on_a_hazard(name) => "the hero starts on a hazard: {system.unquoted_line(name)}"
       :inside_a_solid => "the hero starts inside a solid"
       :in_the_air => "the hero starts in the air: the start's y has to be the top of a solid"
     }
@@ -99,6 +102,10 @@ pub fn Course.new(take level: Level) -> Course {
   world = World(level)
   all_ledges = ledges.find_all(world)
   spot = Area.at(level.start.x, level.start.y)
+  if physics.hazard_at(world, level.start.x, level.start.y) is some(id) {
+    fail BadStart.on_a_hazard(level.hazards[id].name)
+  }
+
   if not world.walls.overlapping(spot).is_empty() { fail BadStart.inside_a_solid }
   start = all_ledges.overlapping(spot).first() else fail BadStart.in_the_air
   styles = style.all_of(level.run_speeds, level.jump_strengths)

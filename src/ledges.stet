@@ -1,5 +1,6 @@
 // A ledge is an unbroken row of positions at which the hero can stand. Solids that touch, or that
-// have a gap too narrow to fall through, make one ledge. A wall or a low ceiling cuts one in two.
+// have a gap too narrow to fall through, make one ledge. A wall, a low ceiling or a hazard cuts one
+// in two.
 part ledges_proof
 
 import ./area { Area }
@@ -41,9 +42,9 @@ pub fn find_all(world: World) -> Index {
     }
 
     invariant are_apart(ledges)
-    invariant every row in rows[..at] { is_filled(world.walls.areas, row, row.right + 1, ledges) }
+    invariant every row in rows[..at] { is_filled(world, row, row.right + 1, ledges) }
 
-    ledges.append(open_parts(world.walls, surface))
+    ledges.append(open_parts(world, surface))
   }
 
   ledges.sort_by(ledge => (ledge.left, ledge.bottom))
@@ -77,27 +78,35 @@ fn surfaces(walls: [Area]) -> List<Area> {
   joined
 }
 
-// The parts of a row that no wall covers.
-fn open_parts(walls: Index, row: Area) -> List<Area> {
+// The parts of a row that no wall or hazard covers.
+fn open_parts(world: World, row: Area) -> List<Area> {
   proved require row.bottom == row.top
-  claim every part in result { is_open_part(walls.areas, row, part) }
-  claim is_filled(walls.areas, row, row.right + 1, result)
+  claim every part in result { is_open_part(world, row, part) }
+  claim is_filled(world, row, row.right + 1, result)
   claim are_apart(result)
 
   var parts = List<Area>(), left = row.left
-  covers = walls.overlapping(row).map(id => walls.areas[id]).sorted_by(wall => wall.left)
+  covers =
+    (areas_on(world.walls, row) + areas_on(world.hazards, row)).sorted_by(cover => cover.left)
 
-  for at, wall in covers {
-    invariant left == row.left
-      or left > row.left and rules.is_inside(walls.areas, left - 1, row.top)
+  for at, cover in covers {
+    invariant left == row.left or left > row.left and not rules.is_clear(world, left - 1, row.top)
     invariant every done in covers[..at] { done.right < left }
-    invariant every part in parts { is_open_part(walls.areas, row, part) and part.right < left }
-    invariant is_filled(walls.areas, row, left, parts)
+    invariant every part in parts { is_open_part(world, row, part) and part.right < left }
+    invariant is_filled(world, row, left, parts)
 
-    if left < wall.left { parts.push(Area { ..row, left, right: wall.left - 1 }) }
-    left = max(left, wall.right + 1)
+    if left < cover.left { parts.push(Area { ..row, left, right: cover.left - 1 }) }
+    left = max(left, cover.right + 1)
   }
 
   if left <= row.right { parts.push(Area { ..row, left }) }
   parts
+}
+
+fn areas_on(index: Index, row: Area) -> List<Area> {
+  claim every area: Area {
+    result.has(area) == (index.areas.has(area) and area.overlaps(row))
+  }
+
+  index.overlapping(row).map(id => index.areas[id])
 }

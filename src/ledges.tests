@@ -1,10 +1,10 @@
-import ./level { Hero, Level, Solid }
+import ./level { Hazard, Hero, Level, Solid }
 import ./model
-import ./samples { level_of, random_level, solid }
+import ./samples { hazard, level_of, random_level, solid }
 
 // The left, right and y of each ledge, for a hero who is 3 wide and 2 high.
-fn ledges_on(solids: [Solid]) -> List<(Int, Int, Int)> {
-  world = World(Level { ..level_of(solids), hero: Hero { width: 3, height: 2 } })
+fn ledges_on(solids: [Solid], hazards: [Hazard] = []) -> List<(Int, Int, Int)> {
+  world = World(Level { ..level_of(solids, hazards: hazards), hero: Hero { width: 3, height: 2 } })
   find_all(world).areas.map(ledge => (ledge.left, ledge.right, ledge.top))
 }
 
@@ -20,6 +20,13 @@ test "a gap only counts if the hero fits through it" {
 test "a ceiling only counts if the hero doesn't fit under it" {
   expect ledges_on([solid(0, -1, 10, 1), solid(5, 2, 1, 1)]) == [(-2, 9, 0), (3, 5, 3)]
   expect ledges_on([solid(0, -1, 10, 1), solid(5, 1, 1, 1)]) == [(-2, 2, 0), (3, 5, 2), (6, 9, 0)]
+}
+
+test "a hazard cuts a ledge if the hero would overlap it, and is nothing to stand on" {
+  floor = solid(0, -1, 10, 1)
+  expect ledges_on([floor], [hazard("saw", 5, 1, 1, 1)]) == [(-2, 2, 0), (6, 9, 0)]
+  expect ledges_on([floor], [hazard("saw", 5, each(-1, 2), 1, 1)]) == [(-2, 9, 0)]
+  expect ledges_on([floor], [hazard("lava", 0, -5, 10, 6)]) == []
 }
 
 test "ledges hold each of the model's footholds once, and can't be longer" (seed: u64) {

@@ -24,17 +24,17 @@ spec fn are_in_order(rows: [Area]) -> Bool {
   }
 }
 
-// Whether a part of a row is clear, and ends only at a wall or where the row does.
-spec fn is_open_part(walls: [Area], row: Area, part: Area) -> Bool {
+// Whether a part of a row is clear, and ends only at a wall, at a hazard or where the row does.
+spec fn is_open_part(world: World, row: Area, part: Area) -> Bool {
   row.contains(part)
-    and (every x in part.left..=part.right { not rules.is_inside(walls, x, row.top) })
-    and (part.left == row.left or rules.is_inside(walls, part.left - 1, row.top))
-    and (part.right == row.right or rules.is_inside(walls, part.right + 1, row.top))
+    and (every x in part.left..=part.right { rules.is_clear(world, x, row.top) })
+    and (part.left == row.left or not rules.is_clear(world, part.left - 1, row.top))
+    and (part.right == row.right or not rules.is_clear(world, part.right + 1, row.top))
 }
 
-// Whether each position of a row that's left of `end` is in a wall or in one of the parts.
-spec fn is_filled(walls: [Area], row: Area, end: Int, parts: [Area]) -> Bool {
+// Whether each position of a row that's left of `end` is in a wall, a hazard or one of the parts.
+spec fn is_filled(world: World, row: Area, end: Int, parts: [Area]) -> Bool {
   every x in row.left..end {
-    rules.is_inside(walls, x, row.top) or any part in parts { part.has(x, row.top) }
+    not rules.is_clear(world, x, row.top) or any part in parts { part.has(x, row.top) }
   }
 }

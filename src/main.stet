@@ -1,5 +1,6 @@
 import cli
 import io
+import system
 import ./course { Course }
 import ./level { Coordinate, Position, Speed }
 import ./listing
@@ -76,6 +77,11 @@ fn print_jumps(course: Course, number: Int?) {
 fn print_replay(course: Course, takeoff: Takeoff) {
   world = course.world
   Takeoff { x, y, run, jump } = takeoff
+  if physics.hazard_at(world, x, y) is some(id) {
+    name = system.unquoted_line(wording.hazard(course, id))
+    fail BadInput { message: "the hero can't stand at x {x}, y {y}, on a hazard: {name}" }
+  }
+
   if not physics.can_stand(world, x, y) {
     fail BadInput { message: "the hero can't stand at x {x}, y {y}" }
   }

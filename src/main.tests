@@ -1,7 +1,7 @@
 // These tests run the real main on a simulated machine.
 import json
 import server/scenarios { CommandResult, run_command }
-import ./level { Hero, Level }
+import ./level { Hero, Level, Prize, Solid }
 import ./samples { hazard, level_of, prize, random_level, solid }
 import ./transcript { lines_of }
 
@@ -272,5 +272,44 @@ test "a fall goes on down to a hazard that's below every solid" with scenarios {
       """)
     expect run_command("replay level.json --x -1 --y 0 --run -2 --jump 0").stdout
       .ends_with("frame 9: x -19, y -36\nThe hero falls out of the level.\n")
+  })
+}
+
+test "spikes cut a ledge, and a prize among them costs the hero's life" with scenarios {
+  prizes = [prize("gem", 18, 0), Prize { ..prize("door", 36, 0), width: 2, height: 4 }]
+  hazards = [hazard("spikes", 18, 0, 4, 2), hazard("embers", 4, -1, 4, 1)]
+  with_tall_hero(level_of([Solid { ..floor, name: "floor" }], prizes, hazards), () => {
+    expect run_command("list level.json") == printed("""
+      Jump styles considered: run -2, +2 with jump 0, 4, and no steering in the air.
+
+      From ledge 1 (floor), x -1..16, y 0:
+        run +2, jump 4  from x 4..14, y 0   11 positions  lands on ledge 2 (floor)
+        run +2, jump 0  from x 15..16, y 0  no timing     touches gem, and dies
+        run +2, jump 4  from x 15..16, y 0  2 positions   touches gem, and dies
+
+      From ledge 2 (floor), x 22..39, y 0:
+        walk to door
+        run -2, jump 4  from x 24..34, y 0  11 positions  lands on ledge 1 (floor)
+      """)
+  })
+}
+
+test "a start that overlaps a hazard is refused by its name" with scenarios {
+  // The hero is on the floor, in it, or above it.
+  ground = solid(0, each(-2, -1, -3), 40, 2)
+  with_tall_hero(level_of([ground], hazards: [hazard("spikes", 1, 2, 2, 2)]), () => {
+    expect run_command("check level.json")
+      == refused("level.json: the hero starts on a hazard: spikes")
+  })
+}
+
+test "so is a takeoff, by the first hazard's name as it was written" with scenarios {
+  hazards = [hazard(`the "scie" à eau`, 21, 0, 1, 1), hazard("spikes", 20, 0, 4, 1)]
+  with_tall_hero(level_of([floor], hazards: hazards), () => {
+    expect run_command("replay level.json --x 20 --y {each(0, -1)} --run 0 --jump 4").stderr
+      .ends_with(`on a hazard: the "scie" à eau` + "\n")
+    expect run_command("replay level.json --x 19 --y 0 --run 0 --jump 4")
+      == refused("the hero can't stand at x 19, y 0, on a hazard: spikes")
+    expect run_command("replay level.json --x 18 --y 0 --run 0 --jump 4").exit_code == 0
   })
 }

@@ -37,7 +37,7 @@ pub fn hazard_at(world: World, x: Int, y: Int) -> Size? {
 pub fn can_stand(world: World, x: Int, y: Int) -> Bool {
   claim result == rules.can_stand(world, x, y)
 
-  not is_blocked(world, x, y) and is_blocked(world, x, y - 1)
+  not is_blocked(world, x, y) and hazard_at(world, x, y) is none and is_blocked(world, x, y - 1)
 }
 
 pub fn advance(world: World, body: Body, run: Int) -> Body {

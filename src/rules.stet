@@ -21,8 +21,12 @@ pub spec fn is_first_hazard(world: World, x: Int, y: Int, id: Int) -> Bool {
     and every earlier in 0..id { not world.hazards.areas[earlier].has(x, y) }
 }
 
+pub spec fn is_clear(world: World, x: Int, y: Int) -> Bool {
+  not is_inside(world.walls.areas, x, y) and not is_deadly(world, x, y)
+}
+
 pub spec fn can_stand(world: World, x: Int, y: Int) -> Bool {
-  not is_inside(world.walls.areas, x, y) and is_inside(world.walls.areas, x, y - 1)
+  is_clear(world, x, y) and is_inside(world.walls.areas, x, y - 1)
 }
 
 // Whether an area is a row of places to stand that couldn't be any longer.
