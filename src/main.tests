@@ -130,8 +130,12 @@ fn last_span(output: Str) -> (Int, Int) {
 fn replays_as_listed(file: Str, headings: [Str], row: Str, x: Int) -> Bool {
   style = "--run {word_after(row, "run")} --jump {word_after(row, "jump")}"
   replayed = run_command("replay {file} --x {x} --y {word_after(row, "y")} {style}").stdout
-  ending = if row.ends_with("dies") { "falls out of the level.\n" } else { "lands.\n" }
-  if not replayed.ends_with(ending) { return false }
+  ending = replayed.lines().last() else return false
+  has_died = ending == "The hero falls out of the level." or ending.starts_with("The hero dies on ")
+  if not (if row.ends_with("dies") { has_died } else { ending == "The hero lands." }) {
+    return false
+  }
+
   if row.contains("touches") {
     return replayed.contains("touches {word_after(row, "touches")}")
   }

@@ -3,10 +3,11 @@
 import ./level { Level }
 
 // `path` has the position after each frame, and `first_touches` the frame in which each prize is
-// first touched.
+// first touched. `killer` is the id of the hazard that the hero dies on.
 pub data Flight {
   path: List<(Int, Int)>,
   has_landed: Bool,
+  killer: Int?,
   prizes: Set<Int>,
   first_touches: Map<Int, Int>,
 }
@@ -22,8 +23,15 @@ fn hits_solid(level: Level, x: Int, y: Int) -> Bool {
   })
 }
 
+fn hazard_at(level: Level, x: Int, y: Int) -> Int? {
+  level.hazards.find_where(hazard => {
+    overlaps(x, level.hero.width, hazard.x, hazard.width)
+      and overlaps(y, level.hero.height, hazard.y, hazard.height)
+  })
+}
+
 pub fn can_stand(level: Level, x: Int, y: Int) -> Bool {
-  not hits_solid(level, x, y) and hits_solid(level, x, y - 1)
+  not hits_solid(level, x, y) and hazard_at(level, x, y) is none and hits_solid(level, x, y - 1)
 }
 
 pub fn add_prizes_at(level: Level, x: Int, y: Int, edit prizes: Set<Int>) {
@@ -49,21 +57,32 @@ pub fn footholds(level: Level) -> List<(Int, Int)> {
 
 fn has_fallen_out(level: Level, y: Int) -> Bool {
   head = y + level.hero.height
-  level.solids.all(solid => head <= solid.y) and level.prizes.all(prize => head <= prize.y)
+  level.solids.all(solid => head <= solid.y)
+    and level.prizes.all(prize => head <= prize.y)
+    and level.hazards.all(hazard => head <= hazard.y)
 }
 
 pub fn fly(level: Level, from_x: Int, from_y: Int, run: Int, strength: Int) -> Flight {
   var x = from_x, y = from_y, rise = strength
-  var flight = Flight { path: [], has_landed: false, prizes: Set(), first_touches: Map() }
+  var flight = Flight {
+    path: [],
+    has_landed: false,
+    killer: none,
+    prizes: Set(),
+    first_touches: Map(),
+  }
+
   add_prizes_at(level, x, y, edit flight.prizes)
-  while not flight.has_landed and not has_fallen_out(level, y) {
+  while not flight.has_landed and flight.killer is none and not has_fallen_out(level, y) {
     for _ in 0..run.abs() {
+      if hazard_at(level, x, y) is not none { break }
       if not hits_solid(level, x + run.sign(), y) { x += run.sign() }
       add_prizes_at(level, x, y, edit flight.prizes)
     }
 
     var is_bumped = false
     for _ in 0..rise.abs() {
+      if hazard_at(level, x, y) is not none { break }
       if hits_solid(level, x, y + rise.sign()) { is_bumped = true } else { y += rise.sign() }
       add_prizes_at(level, x, y, edit flight.prizes)
     }
@@ -71,6 +90,7 @@ pub fn fly(level: Level, from_x: Int, from_y: Int, run: Int, strength: Int) -> F
     rise = (if is_bumped { 0 } else { rise }) - level.gravity
     flight.path.push((x, y))
     for id in flight.prizes { _ = flight.first_touches.get_or_insert(id, flight.path.size) }
+    flight.killer = hazard_at(level, x, y)
     flight.has_landed = can_stand(level, x, y)
   }
 

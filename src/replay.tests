@@ -13,6 +13,7 @@ fn flight_of(level: Level, x: Int, y: Int, style: Style) -> model.Flight {
   model.Flight {
     path,
     has_landed: ending.fate is :landed,
+    killer: if ending.fate is :killed(id) { id } else { none },
     prizes: Set.of(first_touches.keys()),
     first_touches,
   }

@@ -27,6 +27,7 @@ pub fn level_of(solids: [Solid], prizes: [Prize] = [], hazards: [Hazard] = []) -
 }
 
 // A small, crowded level that fits in x -30..30 and y -15..25, with a floor under its start.
+// Nearly half have no hazards.
 pub fn random_level(seed: u64) -> Level {
   var rng = random.new(seed)
   hero = Hero { width: 1 + rng.below(3), height: 1 + rng.below(3) }
@@ -35,8 +36,7 @@ pub fn random_level(seed: u64) -> Level {
     (long, short) = (1 + rng.below(10), 1 + rng.below(2))
     (width, height) = if rng.below(3) == 0 { (short, long) } else { (long, short) }
     (x, y) = (rng.below(40) - 22, rng.below(22) - 10)
-    covers_start = x < hero.width and 0 < x + width and y < hero.height and 0 < y + height
-    if not covers_start { solids.push(solid(x, y, width, height)) }
+    if not covers_start(hero, x, y, width, height) { solids.push(solid(x, y, width, height)) }
   }
 
   var prizes = List<Prize>()
@@ -45,11 +45,24 @@ pub fn random_level(seed: u64) -> Level {
     prizes.push(Prize { ..spot, width: 1 + rng.below(3), height: 1 + rng.below(3) })
   }
 
+  var hazards = List<Hazard>()
+  for number in 0..rng.below(3) * rng.below(6) {
+    (width, height) = (1 + rng.below(if rng.below(4) == 0 { 30 } else { 3 }), 1 + rng.below(3))
+    (x, y) = (rng.below(44) - 26, rng.below(30) - 18)
+    if not covers_start(hero, x, y, width, height) {
+      hazards.push(hazard("h{number}", x, y, width, height))
+    }
+  }
+
   Level {
-    ..level_of(solids, prizes),
+    ..level_of(solids, prizes, hazards),
     hero,
     gravity: 1 + rng.below(2),
     run_speeds: [rng.below(3), 1 + rng.below(5)],
     jump_strengths: [1 + rng.below(4), 1 + rng.below(6)],
   }
+}
+
+fn covers_start(hero: Hero, x: Int, y: Int, width: Int, height: Int) -> Bool {
+  x < hero.width and 0 < x + width and y < hero.height and 0 < y + height
 }

@@ -126,6 +126,7 @@ pub fn replay(level: Level, x: Int, y: Int, run: Int, strength: Int) -> Text {
     text.add("\n")
   }
 
+  if flight.killer is some(id) { return text + "The hero dies on {level.hazards[id].name}." }
   text + if flight.has_landed { "The hero lands." } else { "The hero falls out of the level." }
 }
 
