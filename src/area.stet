@@ -13,6 +13,8 @@ pub fn Area.between(x: Int, y: Int, other_x: Int, other_y: Int) -> Area {
 
 pub fn Area.at(x: Int, y: Int) -> Area { Area { left: x, right: x, bottom: y, top: y } }
 
+pub fn Area.row_above(self) -> Area { Area { ..self, bottom: @top + 1, top: @top + 1 } }
+
 pub fn Area.width(self) -> Int { @right - @left + 1 }
 
 pub fn Area.height(self) -> Int { @top - @bottom + 1 }

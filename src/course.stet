@@ -9,7 +9,7 @@ import ./routes { no_risk }
 import ./rules
 import ./style { Style }
 import ./takeoffs { Goal }
-import ./world { World }
+import ./world { World, top_of }
 
 pub type Course {
   pub readonly level: Level,
@@ -109,7 +109,7 @@ pub fn Course.new(take level: Level) -> Course {
   if not world.walls.overlapping(spot).is_empty() { fail BadStart.inside_a_solid }
   start = all_ledges.overlapping(spot).first() else fail BadStart.in_the_air
   styles = style.all_of(level.run_speeds, level.jump_strengths)
-  ledge_names = all_ledges.areas.map(ledge => name_of(level, world, ledge))
+  ledge_names = names_of(level, all_ledges)
   Course { level, world, ledges: all_ledges, ledge_names, styles, start }
 }
 
@@ -232,9 +232,15 @@ fn is_sure_drop(ledge: Area, style: Style, first: Int, last: Int) -> Bool {
   }
 }
 
-// The name of the first solid under a ledge that has one.
-fn name_of(level: Level, world: World, ledge: Area) -> Text? {
-  below = world.walls.overlapping(Area { ..ledge, bottom: ledge.bottom - 1 })
-  id = try below.filter(id => level.solids[id].name is not none).min()
-  level.solids[id].name
+// Each ledge's name is that of the first solid that has one, of those that it's on top of.
+fn names_of(level: Level, all_ledges: Index) -> List<Text?> {
+  var names = List.filled<Text?>(all_ledges.areas.size, none)
+  for solid in level.solids {
+    name = solid.name else continue
+    for id in all_ledges.overlapping(top_of(level.hero, solid)) {
+      if names[id] is none { names[id] = name }
+    }
+  }
+
+  names
 }

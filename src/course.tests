@@ -1,5 +1,5 @@
 import ./level { Point, Solid }
-import ./samples { level_of, prize, solid }
+import ./samples { level_of, one_way, prize, solid }
 
 fn drops(course: Course) -> List<(Int, Int, Goal, Bool)> {
   course.jumps_from(course.start)
@@ -43,4 +43,15 @@ test "the first solid in the level gives the name, wherever it is under the ledg
   buried = Solid { ..solid(0, -2, 20, 1), name: "buried" }
   expect Course(level_of([buried, west, east])).ledge_names[0] == "west"
   expect Course(level_of([buried, east, west])).ledge_names[0] == "east"
+}
+
+test "a one-way solid only names a ledge that's at the height of its top" {
+  hill = Solid { ..one_way(0, -3, 5, each(4, 9)), name: "hill" }
+  course = Course(level_of([hill, Solid { ..solid(0, -1, 10, 1), name: "floor" }]))
+  expect course.ledge_names.map(name => name else "") == ["floor", "hill"]
+}
+
+test "the hero may start on a one-way solid, or inside one on some other top" {
+  expect Course(level_of([one_way(0, -1, 10, 1), one_way(0, -5, 10, 9)])).start == 0
+  expect Course(level_of([one_way(0, -5, 10, 9)])) fails :in_the_air
 }

@@ -1,6 +1,6 @@
 // A ledge is an unbroken row of positions at which the hero can stand. Solids that touch, or that
 // have a gap too narrow to fall through, make one ledge. A wall, a low ceiling or a hazard cuts one
-// in two.
+// in two, but a one-way solid doesn't.
 part ledges_proof
 
 import ./area { Area }
@@ -34,7 +34,7 @@ pub fn find_all(world: World) -> Index {
   }
 
   var ledges = List<Area>()
-  rows = surfaces(world.walls.areas)
+  rows = surfaces(world.walls.areas.map(wall => wall.row_above()) + world.one_way_tops.areas)
   for at, surface in rows {
     invariant every ledge in ledges { rules.is_ledge(world, ledge) }
     invariant every ledge in ledges {
@@ -51,23 +51,23 @@ pub fn find_all(world: World) -> Index {
   Index(ledges)
 }
 
-// The rows just above the walls, joined where they meet.
-fn surfaces(walls: [Area]) -> List<Area> {
-  claim every row in result { is_supported(walls, row) }
-  claim every wall in walls { is_topped(wall, result) }
+// The rows on top of the solids, joined where they meet.
+fn surfaces(tops: [Area]) -> List<Area> {
+  proved require every top in tops { top.bottom == top.top }
+  claim every row in result { is_made_of(tops, row) }
+  claim every top in tops { is_in_a_row(top, result) }
   claim are_in_order(result)
 
   var joined = List<Area>()
-  sorted = walls.sorted_by(wall => (wall.top, wall.left))
-  for at, wall in sorted {
-    invariant every done in sorted[..at] { is_topped(done, joined) }
+  sorted = tops.sorted_by(row => (row.top, row.left))
+  for at, row in sorted {
+    invariant every done in sorted[..at] { is_in_a_row(done, joined) }
     invariant if joined.last() is some(last) {
       every next in sorted[at..] {
-        last.top < next.top + 1 or last.top == next.top + 1 and last.left <= next.left
+        last.top < next.top or last.top == next.top and last.left <= next.left
       }
     }
 
-    row = Area.between(wall.left, wall.top + 1, wall.right, wall.top + 1)
     if edit joined.last() is some(last) and last.top == row.top and row.left <= last.right + 1 {
       last = last.hull(row)
     } else {

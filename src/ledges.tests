@@ -1,6 +1,6 @@
 import ./level { Hazard, Hero, Level, Solid }
 import ./model
-import ./samples { hazard, level_of, random_level, solid }
+import ./samples { hazard, level_of, one_way, random_level, solid }
 
 // The left, right and y of each ledge, for a hero who is 3 wide and 2 high.
 fn ledges_on(solids: [Solid], hazards: [Hazard] = []) -> List<(Int, Int, Int)> {
@@ -27,6 +27,11 @@ test "a hazard cuts a ledge if the hero would overlap it, and is nothing to stan
   expect ledges_on([floor], [hazard("saw", 5, 1, 1, 1)]) == [(-2, 2, 0), (6, 9, 0)]
   expect ledges_on([floor], [hazard("saw", 5, each(-1, 2), 1, 1)]) == [(-2, 9, 0)]
   expect ledges_on([floor], [hazard("lava", 0, -5, 10, 6)]) == []
+}
+
+test "a one-way top joins the tops beside it, and the solid cuts no ledge" {
+  expect ledges_on([solid(0, -1, 10, 1), one_way(12, -5, 10, 5)]) == [(-2, 21, 0)]
+  expect ledges_on([solid(0, -1, 10, 1), one_way(5, 0, 1, 1)]) == [(-2, 9, 0), (3, 5, 1)]
 }
 
 test "ledges hold each of the model's footholds once, and can't be longer" (seed: u64) {

@@ -1,17 +1,13 @@
 // Why the open parts of the surfaces are the ledges.
 part of ledges
 
-// Whether there's a wall just below each position of a row.
-spec fn is_supported(walls: [Area], row: Area) -> Bool {
-  row.bottom == row.top
-    and every x in row.left..=row.right { rules.is_inside(walls, x, row.top - 1) }
+// Whether each position of a row is on one of the tops.
+spec fn is_made_of(tops: [Area], row: Area) -> Bool {
+  row.bottom == row.top and every x in row.left..=row.right { rules.is_inside(tops, x, row.top) }
 }
 
-// Whether one of the rows runs along the whole top of a wall.
-spec fn is_topped(wall: Area, rows: [Area]) -> Bool {
-  any row in rows {
-    row.top == wall.top + 1 and row.left <= wall.left and wall.right <= row.right
-  }
+spec fn is_in_a_row(top: Area, rows: [Area]) -> Bool {
+  any row in rows { row.contains(top) }
 }
 
 // Whether rows go upward, and then to the right with a gap between them.

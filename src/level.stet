@@ -17,7 +17,16 @@ pub type Name = Text where is_printable(it), "must be printable text, and not bl
 
 pub data Hero { width: Positive, height: Positive }
 pub data Point { x: Position, y: Position }
-pub data Solid { name: Name?, x: Coordinate, y: Coordinate, width: Positive, height: Positive }
+
+pub data Solid {
+  name: Name?,
+  x: Coordinate,
+  y: Coordinate,
+  width: Positive,
+  height: Positive,
+  one_way: Bool = false,  // It only stops a hero that comes down on its top.
+}
+
 pub data Prize { name: Name, x: Coordinate, y: Coordinate, width: Positive, height: Positive }
 pub data Hazard { name: Name, x: Coordinate, y: Coordinate, width: Positive, height: Positive }
 

@@ -32,6 +32,12 @@ test "reads a level" {
   expect level.hazards.map(hazard => (hazard.name, hazard.x)) == [("saw", 3), ("saw", 5)]
 }
 
+test "a solid is one-way only if it says so" {
+  is_one_way = each(true, false)
+  level = parse(source.replace(`"width": 20`, "\"one_way\": {is_one_way}, \"width\": 20"))
+  expect level.solids[0].one_way == is_one_way and not parse(source).solids[0].one_way
+}
+
 test "says which value is wrong, and why" {
   expect complaint(`"gravity": 1`, `"gravity": 0`) == `"gravity": must be 1 to 1000000000`
   expect complaint(`"gravity": 1`, `"gravity": 0.5`).starts_with(`"gravity": `)

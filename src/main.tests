@@ -2,7 +2,7 @@
 import json
 import server/scenarios { CommandResult, run_command }
 import ./level { Hero, Level, Prize, Solid }
-import ./samples { hazard, level_of, prize, random_level, solid }
+import ./samples { hazard, level_of, one_way, prize, random_level, solid }
 import ./transcript { lines_of }
 
 const cave: [u8] = embed "../examples/cave.json"
@@ -315,5 +315,56 @@ test "so is a takeoff, by the first hazard's name as it was written" with scenar
     expect run_command("replay level.json --x 19 --y 0 --run 0 --jump 4")
       == refused("the hero can't stand at x 19, y 0, on a hazard: spikes")
     expect run_command("replay level.json --x 18 --y 0 --run 0 --jump 4").exit_code == 0
+  })
+}
+
+test "a jump goes up through a one-way solid, and lands on it" with scenarios {
+  with_tall_hero(level_of([floor, one_way(0, 6, 12, 1)]), () => {
+    expect run_command("replay level.json --x 4 --y 0 --run 0 --jump 4") == printed("""
+      frame 0: x 4, y 0
+      frame 1: x 4, y 4
+      frame 2: x 4, y 7
+      frame 3: x 4, y 9
+      frame 4: x 4, y 10
+      frame 5: x 4, y 10
+      frame 6: x 4, y 9
+      frame 7: x 4, y 7
+      The hero lands.
+      """)
+  })
+}
+
+test "it lands at once if it gets to the top just as it stops rising" with scenarios {
+  with_tall_hero(level_of([floor, one_way(0, 9, 12, 1)]), () => {
+    expect run_command("replay level.json --x 4 --y 0 --run 0 --jump 4") == printed("""
+      frame 0: x 4, y 0
+      frame 1: x 4, y 4
+      frame 2: x 4, y 7
+      frame 3: x 4, y 9
+      frame 4: x 4, y 10
+      The hero lands.
+      """)
+  })
+}
+
+test "the hero walks through a one-way hill, whose top joins an ordinary one" with scenarios {
+  hill = Solid { ..one_way(10, -2, 8, 8), name: "hill" }
+  step = Solid { ..solid(18, 4, 4, 2), name: "step" }
+  level = level_of([hill, solid(0, -2, 30, 2), step], [prize("coin", 13, 1)])
+  with_tall_hero(Level { ..level, run_speeds: [0, 2] }, () => {
+    expect run_command("list level.json") == printed("""
+      Jump styles considered: run -2, 0, +2 with jump 0, 4, and no steering in the air.
+
+      From ledge 1, x -1..29, y 0:
+        walk to coin
+        run 0, jump 4   from x 9..16, y 0   8 positions  lands on ledge 2 (hill)
+        run +2, jump 4  from x -1..5, y 0   7 positions  lands on ledge 2 (hill)
+        run -2, jump 4  from x 24..29, y 0  6 positions  lands on ledge 2 (hill)
+
+      From ledge 2 (hill), x 9..21, y 6:
+        run +2, jump 0  from x 20..21, y 6  no timing   lands on ledge 1
+        run -2, jump 0  from x 9..10, y 6   no timing   lands on ledge 1
+        run -2, jump 4  from x 21, y 6      1 position  lands on ledge 1
+      """)
   })
 }

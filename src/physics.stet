@@ -26,6 +26,12 @@ pub fn is_blocked(world: World, x: Int, y: Int) -> Bool {
   not world.walls.overlapping(Area.at(x, y)).is_empty()
 }
 
+fn is_on_one_way(world: World, x: Int, y: Int) -> Bool {
+  claim result == rules.is_on_one_way(world, x, y)
+
+  not world.one_way_tops.overlapping(Area.at(x, y)).is_empty()
+}
+
 // The id of the first hazard that the hero overlaps here.
 pub fn hazard_at(world: World, x: Int, y: Int) -> Size? {
   claim (result is not none) == rules.is_deadly(world, x, y)
@@ -37,14 +43,16 @@ pub fn hazard_at(world: World, x: Int, y: Int) -> Size? {
 pub fn can_stand(world: World, x: Int, y: Int) -> Bool {
   claim result == rules.can_stand(world, x, y)
 
-  not is_blocked(world, x, y) and hazard_at(world, x, y) is none and is_blocked(world, x, y - 1)
+  not is_blocked(world, x, y)
+    and hazard_at(world, x, y) is none
+    and (is_blocked(world, x, y - 1) or is_on_one_way(world, x, y))
 }
 
 pub fn advance(world: World, body: Body, run: Int) -> Body {
   proved require not rules.is_inside(world.walls.areas, body.x, body.y)
   claim result.state() == rules.next_state(world, run, body.state())
 
-  // The hero passes through nothing, on either leg of the frame.
+  // The hero passes through no ordinary solid, on either leg of the frame.
   claim every x in min(body.x, result.x)..=max(body.x, result.x) {
     not rules.is_inside(world.walls.areas, x, body.y)
   }
@@ -52,6 +60,9 @@ pub fn advance(world: World, body: Body, run: Int) -> Body {
   claim every y in min(body.y, result.y)..=max(body.y, result.y) {
     not rules.is_inside(world.walls.areas, result.x, y)
   }
+
+  // Nor does it go down from anywhere on the top of a one-way solid.
+  claim every y in result.y + 1..=body.y { not rules.is_on_one_way(world, result.x, y) }
 
   // Nor does it get past a hazard: if it overlaps one on the way, that's where the frame ends.
   claim every x in min(body.x, result.x)..=max(body.x, result.x) {
@@ -76,6 +87,7 @@ pub fn fate_of(world: World, body: Body) -> Fate? {
 
   if hazard_at(world, body.x, body.y) is some(hazard) { return :killed(hazard) }
   if is_blocked(world, body.x, body.y - 1) { return :landed }
+  if body.rise <= 0 and is_on_one_way(world, body.x, body.y) { return :landed }
   if body.y < world.lowest { :fallen_out } else { none }
 }
 
@@ -105,6 +117,7 @@ fn climb(world: World, x: Int, y: Int, distance: Int) -> Int {
 
   var stop = y + distance
   if first_y_inside(world.walls, x, y, stop) is some(wall) { stop = wall - distance.sign() }
+  if distance < 0 and first_y_inside(world.one_way_tops, x, y, stop) is some(top) { stop = top }
   first_y_inside(world.hazards, x, y, stop) else stop
 }
 

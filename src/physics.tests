@@ -1,5 +1,5 @@
 import ./level { Hero, Level }
-import ./samples { hazard, level_of, prize, solid }
+import ./samples { hazard, level_of, one_way, prize, solid }
 
 test "a frame moves sideways, then up, and then gravity pulls" {
   open = World(level_of([]))
@@ -54,4 +54,25 @@ test "a hero who comes down on spikes dies, though there's a floor under them" {
   world = World(level_of([solid(0, -1, 9, 1)], hazards: [hazard("spikes", 4, 0, 1, 1)]))
   expect fate_of(world, advance(world, Body { x: 3, y: 2, rise: -5 }, 1)) == :killed(0)
   expect fate_of(world, advance(world, Body { x: 3, y: 2, rise: -5 }, 2)) == :landed
+}
+
+test "a one-way solid only stops a hero that comes down on its top, however fast" {
+  world = World(level_of([one_way(0, 0, 5, 5)]))
+  fast = 1_000_000_000
+  expect advance(world, Body { x: -1, y: 2, rise: 0 }, 9) == Body { x: 8, y: 2, rise: -1 }
+  expect advance(world, Body { x: 2, y: -1, rise: 9 }, 0) == Body { x: 2, y: 8, rise: 8 }
+  expect advance(world, Body { x: 2, y: 4, rise: -9 }, 0) == Body { x: 2, y: -5, rise: -10 }
+  expect advance(world, Body { x: 2, y: each(5, 6, fast), rise: -fast }, 2)
+    == Body { x: 4, y: 5, rise: -1 }
+}
+
+test "a hero who bumps a ceiling with its feet on a one-way top has landed" {
+  world = World(level_of([one_way(0, 4, 5, 1), solid(0, 6, 5, 1)]))
+  expect fate_of(world, advance(world, Body { x: 2, y: 0, rise: 9 }, 0)) == :landed
+}
+
+test "the hero hasn't fallen out until it's below the whole of a one-way solid" {
+  world = World(level_of([one_way(0, -9, 5, 9)]))
+  expect fate_of(world, Body { x: 7, y: -9, rise: -1 }) is none
+  expect fate_of(world, Body { x: 7, y: -10, rise: -1 }) == :fallen_out
 }

@@ -25,8 +25,12 @@ pub spec fn is_clear(world: World, x: Int, y: Int) -> Bool {
   not is_inside(world.walls.areas, x, y) and not is_deadly(world, x, y)
 }
 
+pub spec fn is_on_one_way(world: World, x: Int, y: Int) -> Bool {
+  is_inside(world.one_way_tops.areas, x, y)
+}
+
 pub spec fn can_stand(world: World, x: Int, y: Int) -> Bool {
-  is_clear(world, x, y) and is_inside(world.walls.areas, x, y - 1)
+  is_clear(world, x, y) and (is_inside(world.walls.areas, x, y - 1) or is_on_one_way(world, x, y))
 }
 
 // Whether an area is a row of places to stand that couldn't be any longer.
@@ -70,12 +74,15 @@ pub spec fn climb(world: World, x: Int, y: Int, distance: Int) -> Int {
     passed == result or not is_deadly(world, x, passed)
   }
 
+  claim every passed in result + 1..=y { not is_on_one_way(world, x, passed) }
   claim result == y + distance
+    or distance < 0 and is_on_one_way(world, x, result)
     or is_deadly(world, x, result)
     or is_inside(world.walls.areas, x, result + unit(distance))
 
   step = unit(distance)
   if step == 0 or is_deadly(world, x, y) or is_inside(world.walls.areas, x, y + step) { return y }
+  if step < 0 and is_on_one_way(world, x, y) { return y }
   climb(world, x, y + step, distance - step)
 }
 
@@ -101,8 +108,11 @@ spec fn spans(from: Int, to: Int, low: Int, high: Int) -> Bool {
   min(from, to) <= high and low <= max(from, to)
 }
 
+// A hero who's still rising doesn't land on a one-way solid.
 pub spec fn has_landed(world: World, state: State) -> Bool {
-  not is_deadly(world, state.x, state.y) and is_inside(world.walls.areas, state.x, state.y - 1)
+  not is_deadly(world, state.x, state.y)
+    and (is_inside(world.walls.areas, state.x, state.y - 1)
+      or state.rise <= 0 and is_on_one_way(world, state.x, state.y))
 }
 
 // Whether a frame has left the hero neither landed, nor dead, nor fallen out of the level.

@@ -6,6 +6,10 @@ pub fn solid(x: Int, y: Int, width: Int, height: Int) -> Solid {
   Solid { name: none, x, y, width, height }
 }
 
+pub fn one_way(x: Int, y: Int, width: Int, height: Int) -> Solid {
+  Solid { ..solid(x, y, width, height), one_way: true }
+}
+
 pub fn prize(name: Str, x: Int, y: Int) -> Prize { Prize { name, x, y, width: 1, height: 1 } }
 
 pub fn hazard(name: Str, x: Int, y: Int, width: Int, height: Int) -> Hazard {

@@ -88,6 +88,7 @@ fn trace_bundle(world: World, style: Style, x: Int, y: Int, max_slack: Int) -> B
 
     if not has_merged {
       slack = narrow(world.walls, body, style.run, slack)
+      slack = narrow(world.one_way_tops, body, style.run, slack)
       slack = narrow(world.prizes, body, style.run, slack)
       slack = narrow(world.hazards, body, style.run, slack)
       prove every takeoff in x..=x + slack {

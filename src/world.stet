@@ -2,11 +2,13 @@
 // positions at which the hero would overlap it, so that the hero can be treated as a point.
 import ./area { Area }
 import ./index { Index }
-import ./level { Hero, Level, Positive }
+import ./level { Hero, Level, Positive, Solid }
 
-// Walls are all the solids, floors and ceilings included. Each index keeps the level's order.
+// Walls are the ordinary solids, floors and ceilings included. Of a one-way solid, all that matters
+// is the row of positions on its top. Each index keeps the level's order.
 pub type World {
   pub readonly walls: Index,
+  pub readonly one_way_tops: Index,
   pub readonly prizes: Index,
   pub readonly hazards: Index,
   pub readonly gravity: Positive,
@@ -19,21 +21,27 @@ pub type World {
 // Whether this is the world of that level.
 pub spec fn World.is_of(self, level: Level) -> Bool {
   hero = level.hero
+  ordinary = level.solids.filter(solid => not solid.one_way)
+  one_way = level.solids.filter(solid => solid.one_way)
   @gravity == level.gravity
-    and @walls.areas.size == level.solids.size
+    and @walls.areas.size == ordinary.size
+    and @one_way_tops.areas.size == one_way.size
     and @prizes.areas.size == level.prizes.size
     and @hazards.areas.size == level.hazards.size
-    and (every id, solid in level.solids {
+    and (every id, solid in ordinary {
       is_grown(@walls.areas[id], hero, solid.x, solid.y, solid.width, solid.height)
     })
+    and (every id, solid in one_way { is_top(@one_way_tops.areas[id], hero, solid) })
     and (every id, prize in level.prizes {
       is_grown(@prizes.areas[id], hero, prize.x, prize.y, prize.width, prize.height)
     })
     and (every id, hazard in level.hazards {
       is_grown(@hazards.areas[id], hero, hazard.x, hazard.y, hazard.width, hazard.height)
     })
+    and (every solid in level.solids { @lowest + hero.height - 1 <= solid.y })
     and (@lowest == level.start.y
-      or any area in @walls.areas + @prizes.areas + @hazards.areas { @lowest == area.bottom })
+      or (any solid in level.solids { @lowest + hero.height - 1 == solid.y })
+      or any area in @prizes.areas + @hazards.areas { @lowest == area.bottom })
 }
 
 // Whether an area has just the positions at which the hero overlaps a rectangle. Sharing an edge
@@ -48,25 +56,46 @@ pub spec fn is_grown(area: Area, hero: Hero, x: Int, y: Int, width: Int, height:
   }
 }
 
+// Whether an area has just the positions at which the hero's feet are level with a solid's top, and
+// some part of it is over the solid.
+pub spec fn is_top(area: Area, hero: Hero, solid: Solid) -> Bool {
+  every hero_x: Int, hero_y: Int {
+    area.has(hero_x, hero_y)
+      == (hero_x < solid.x + solid.width
+        and solid.x < hero_x + hero.width
+        and hero_y == solid.y + solid.height)
+  }
+}
+
 pub fn World.new(level: Level) -> World {
   claim result.is_of(level)
 
   hero = level.hero
-  walls = level.solids.map(solid => grown(hero, solid.x, solid.y, solid.width, solid.height))
+  walls = level.solids
+    .filter(solid => not solid.one_way)
+    .map(solid => grown(hero, solid.x, solid.y, solid.width, solid.height))
+  one_way_tops = level.solids.filter(solid => solid.one_way).map(solid => top_of(hero, solid))
   prizes = level.prizes.map(prize => grown(hero, prize.x, prize.y, prize.width, prize.height))
   hazards =
     level.hazards.map(hazard => grown(hero, hazard.x, hazard.y, hazard.width, hazard.height))
   var lowest: Int = level.start.y
-  for wall in walls { lowest = min(lowest, wall.bottom) }
+  for solid in level.solids { lowest = min(lowest, solid.y - hero.height + 1) }
   for prize in prizes { lowest = min(lowest, prize.bottom) }
   for hazard in hazards { lowest = min(lowest, hazard.bottom) }
   World {
     walls: Index(walls),
+    one_way_tops: Index(one_way_tops),
     prizes: Index(prizes),
     hazards: Index(hazards),
     gravity: level.gravity,
     lowest,
   }
+}
+
+pub fn top_of(hero: Hero, solid: Solid) -> Area {
+  claim is_top(result, hero, solid)
+
+  grown(hero, solid.x, solid.y, solid.width, solid.height).row_above()
 }
 
 fn grown(hero: Hero, x: Int, y: Int, width: Positive, height: Positive) -> Area {
