@@ -18,8 +18,17 @@ fn overlaps(from: Int, size: Int, other_from: Int, other_size: Int) -> Bool {
 
 fn hits_solid(level: Level, x: Int, y: Int) -> Bool {
   level.solids.any(solid => {
-    overlaps(x, level.hero.width, solid.x, solid.width)
+    not solid.one_way
+      and overlaps(x, level.hero.width, solid.x, solid.width)
       and overlaps(y, level.hero.height, solid.y, solid.height)
+  })
+}
+
+fn is_on_one_way(level: Level, x: Int, y: Int) -> Bool {
+  level.solids.any(solid => {
+    solid.one_way
+      and y == solid.y + solid.height
+      and overlaps(x, level.hero.width, solid.x, solid.width)
   })
 }
 
@@ -31,7 +40,9 @@ fn hazard_at(level: Level, x: Int, y: Int) -> Int? {
 }
 
 pub fn can_stand(level: Level, x: Int, y: Int) -> Bool {
-  not hits_solid(level, x, y) and hazard_at(level, x, y) is none and hits_solid(level, x, y - 1)
+  not hits_solid(level, x, y)
+    and hazard_at(level, x, y) is none
+    and (hits_solid(level, x, y - 1) or is_on_one_way(level, x, y))
 }
 
 pub fn add_prizes_at(level: Level, x: Int, y: Int, edit prizes: Set<Int>) {
@@ -83,7 +94,8 @@ pub fn fly(level: Level, from_x: Int, from_y: Int, run: Int, strength: Int) -> F
     var is_bumped = false
     for _ in 0..rise.abs() {
       if hazard_at(level, x, y) is not none { break }
-      if hits_solid(level, x, y + rise.sign()) { is_bumped = true } else { y += rise.sign() }
+      is_stopped = hits_solid(level, x, y + rise.sign()) or rise < 0 and is_on_one_way(level, x, y)
+      if is_stopped { is_bumped = true } else { y += rise.sign() }
       add_prizes_at(level, x, y, edit flight.prizes)
     }
 
@@ -91,7 +103,7 @@ pub fn fly(level: Level, from_x: Int, from_y: Int, run: Int, strength: Int) -> F
     flight.path.push((x, y))
     for id in flight.prizes { _ = flight.first_touches.get_or_insert(id, flight.path.size) }
     flight.killer = hazard_at(level, x, y)
-    flight.has_landed = can_stand(level, x, y)
+    flight.has_landed = can_stand(level, x, y) and (hits_solid(level, x, y - 1) or rise <= 0)
   }
 
   flight

@@ -31,7 +31,7 @@ pub fn level_of(solids: [Solid], prizes: [Prize] = [], hazards: [Hazard] = []) -
 }
 
 // A small, crowded level that fits in x -30..30 and y -15..25, with a floor under its start.
-// Nearly half have no hazards.
+// About half have hazards, and half have one-way solids.
 pub fn random_level(seed: u64) -> Level {
   var rng = random.new(seed)
   hero = Hero { width: 1 + rng.below(3), height: 1 + rng.below(3) }
@@ -41,6 +41,14 @@ pub fn random_level(seed: u64) -> Level {
     (width, height) = if rng.below(3) == 0 { (short, long) } else { (long, short) }
     (x, y) = (rng.below(40) - 22, rng.below(22) - 10)
     if not covers_start(hero, x, y, width, height) { solids.push(solid(x, y, width, height)) }
+  }
+
+  if rng.below(2) == 0 {
+    for edit each_solid in solids { each_solid.one_way = rng.below(3) == 0 }
+    for _ in 0..rng.below(4) {
+      (x, y) = (rng.below(30) - 17, rng.below(14) - 8)
+      solids.push(one_way(x, y, 1 + rng.below(10), 1 + rng.below(8)))
+    }
   }
 
   var prizes = List<Prize>()
