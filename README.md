@@ -8,6 +8,7 @@ Build it with `stet release -o out/jumps`, and then:
     out/jumps route examples/cave.json 6    # the best route to ledge 6
     out/jumps list examples/cave.json 4     # every jump from ledge 4, or with no number from all
     out/jumps replay examples/cave.json --x 176 --y 20 --run +3 --jump 8    # frame by frame
+    out/jumps check examples/forge.json     # with hazards and one-way solids, as in examples/forge.txt
 
 The second prints:
 
@@ -29,19 +30,22 @@ A level is a JSON file such as [examples/cave.json](examples/cave.json), or `-` 
 | `gravity` | What the upward speed loses in each frame, at least 1 |
 | `run_speeds` | Units per frame. Each is tried to the left and to the right. List 0 to allow standing jumps |
 | `jump_strengths` | Upward speeds at takeoff, each at least 1 |
-| `start` | `x` and `y`, where the hero has to be standing on a solid |
-| `solids` | Rectangles, with `x`, `y`, `width`, `height` and an optional `name` |
+| `start` | `x` and `y`, where the hero has to be standing on a solid, and clear of every hazard |
+| `solids` | Rectangles, with `x`, `y`, `width`, `height` and an optional `name`. With `"one_way": true`, the hero can jump up through one |
 | `prizes` | Optional. Rectangles, each with a `name` of its own. Give the exit as one |
+| `hazards` | Optional. Rectangles that kill, each with a `name`, which may repeat. They may overlap anything |
 
 ## The physics
 The answers hold for a game that moves its hero like this. In each frame of a jump:
 
-1. The hero moves sideways by its running speed, or until it meets a solid. It keeps that speed, so it goes on once it has cleared a wall.
-2. It moves by its upward speed, or until it meets a solid, which sets that speed to 0.
+1. The hero moves sideways by its running speed, or until it meets an ordinary solid. It keeps that speed, so it goes on once it has cleared a wall.
+2. It moves by its upward speed, or until it meets a solid, which sets that speed to 0. A one-way solid only stops it on the way down, with its feet level with the top.
 3. Gravity is subtracted from the upward speed. There's no limit on how fast it falls.
-4. If a solid is directly under any part of the hero, it has landed. If it's below every solid and prize, it has fallen out of the level.
+4. If a solid's top is directly under any part of the hero, it has landed, unless that's a one-way solid and the upward speed is still above 0. If it's below every solid, prize and hazard, it has fallen out of the level.
 
-It touches a prize by overlapping it anywhere along the way. It can't steer in the air. A ledge is an unbroken row of positions where it can stand, and it can walk to any of them and take off at any speed. [NOTES.md](NOTES.md) has the other decisions.
+The hero dies at the first position where it overlaps a hazard, in step 1 or 2, and the flight ends there. Sharing an edge is safe. It can't stand where it would overlap one, so spikes cut a ledge as a wall does. `list` and `check` speak of dying for both a hazard and a fall, and `replay` says which.
+
+It touches a prize by overlapping it anywhere along the way, up to and including where it dies. It can't steer in the air. A ledge is an unbroken row of positions where it can stand, and it can walk to any of them and take off at any speed. [NOTES.md](NOTES.md) has the other decisions.
 
 A level of 10,000 platforms, with 27 jump styles, takes about 5 seconds on four cores if they're scattered, and up to about 20 if they make one long climb or descent, where a miss falls a long way. Each frame is traced, down to the level's lowest solid or prize, so long flights are slow: with gravity 1, one solid a billion units down makes 1,000 platforms take 40 seconds, and a jump strength of ten million makes two take 10. `check` prints each prize's whole route, which comes to 400 MB for a row of 3,000 platforms with a coin on each.
 

@@ -7,6 +7,8 @@ import ./transcript { lines_of }
 
 const cave: [u8] = embed "../examples/cave.json"
 const cave_report: [u8] = embed "../examples/cave.txt"
+const forge: [u8] = embed "../examples/forge.json"
+const forge_report: [u8] = embed "../examples/forge.txt"
 
 fn with_cave(scene: fn()) {
   files: [(Str, [u8])] = [("cave.json", cave)]
@@ -366,5 +368,14 @@ test "the hero walks through a one-way hill, whose top joins an ordinary one" wi
         run -2, jump 0  from x 9..10, y 6   no timing   lands on ledge 1
         run -2, jump 4  from x 21, y 6      1 position  lands on ledge 1
       """)
+  })
+}
+
+test "check reports on a level with both hazards and one-way solids" with scenarios {
+  files: [(Str, [u8])] = [("forge.json", forge)]
+  scenarios.run(main, autostart: false, files: files, () => {
+    expect run_command("check forge.json")
+      == CommandResult { exit_code: 1, stdout: forge_report.utf8_lossy() }
+    expect expect_rows_to_replay("forge.json") == 15
   })
 }
