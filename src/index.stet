@@ -40,12 +40,14 @@ pub fn Index.new(areas: [Area]) -> Index {
 }
 
 // Returns the ids of the areas that overlap `query`, in no particular order.
-pub fn Index.overlapping(self, query: Area) -> List<Size> {
+pub inline fn Index.overlapping(self, query: Area) -> List<Size> {
   claim every id in result { id < @areas.size and @areas[id].overlaps(query) }
   claim every id in 0..@areas.size {
     if @areas[id].overlaps(query) { result.has(id) }
   }
 
+  // Every frame looks for hazards and one-way solids, which shouldn't slow a level that has none.
+  if @areas.is_empty() { return [] }
   var ids = List<Size>()
   collect(@tree, query, edit ids)
   ids

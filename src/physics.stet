@@ -122,7 +122,7 @@ fn climb(world: World, x: Int, y: Int, distance: Int) -> Int {
 }
 
 // The first position that's inside one of the areas, on the way along a row.
-fn first_x_inside(index: Index, from: Int, to: Int, y: Int) -> Int? {
+inline fn first_x_inside(index: Index, from: Int, to: Int, y: Int) -> Int? {
   claim if result is some(x) {
     min(from, to) <= x <= max(from, to) and rules.is_inside(index.areas, x, y)
   }
@@ -142,7 +142,7 @@ fn first_x_inside(index: Index, from: Int, to: Int, y: Int) -> Int? {
 }
 
 // The same, on the way up or down a column.
-fn first_y_inside(index: Index, x: Int, from: Int, to: Int) -> Int? {
+inline fn first_y_inside(index: Index, x: Int, from: Int, to: Int) -> Int? {
   claim if result is some(y) {
     min(from, to) <= y <= max(from, to) and rules.is_inside(index.areas, x, y)
   }
