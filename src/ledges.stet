@@ -86,8 +86,7 @@ fn open_parts(world: World, row: Area) -> List<Area> {
   claim are_apart(result)
 
   var parts = List<Area>(), left = row.left
-  covers =
-    (areas_on(world.walls, row) + areas_on(world.hazards, row)).sorted_by(cover => cover.left)
+  covers = covers_of(world, row)
 
   for at, cover in covers {
     invariant left == row.left or left > row.left and not rules.is_clear(world, left - 1, row.top)
@@ -103,10 +102,19 @@ fn open_parts(world: World, row: Area) -> List<Area> {
   parts
 }
 
-fn areas_on(index: Index, row: Area) -> List<Area> {
-  claim every area: Area {
-    result.has(area) == (index.areas.has(area) and area.overlaps(row))
+// The walls and hazards that overlap a row, by their left ends.
+fn covers_of(world: World, row: Area) -> List<Area> {
+  proved require row.bottom == row.top
+  claim every cover in result { cover.overlaps(row) }
+  claim every x in row.left..=row.right {
+    rules.is_clear(world, x, row.top) != rules.is_inside(result, x, row.top)
   }
 
-  index.overlapping(row).map(id => index.areas[id])
+  claim every late in 0..result.size {
+    every early in 0..late { result[early].left <= result[late].left }
+  }
+
+  walls = world.walls.overlapping(row).map(id => world.walls.areas[id])
+  hazards = world.hazards.overlapping(row).map(id => world.hazards.areas[id])
+  (walls + hazards).sorted_by(cover => cover.left)
 }

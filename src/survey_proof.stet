@@ -193,4 +193,10 @@ proof fn fits_its_ledge(course: Course, jump: Jump) {
   } by {
     prove wall.has(wall.left, wall.top) and wall.has(wall.right, wall.top)
   }
+
+  prove every row in course.world.one_way_tops.areas {
+    -(1 << 32) < row.left and row.right < 1 << 32
+  } by {
+    prove row.has(row.left, row.top) and row.has(row.right, row.top)
+  }
 }

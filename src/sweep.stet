@@ -121,7 +121,7 @@ fn trace_bundle(world: World, style: Style, x: Int, y: Int, max_slack: Int) -> B
 fn narrow(index: Index, body: Body, run: Int, slack: Int) -> Int {
   proved require slack >= 0
   claim 0 <= result <= slack
-  claim every area in index.areas { treats_alike(area, body.state(), run, result) }
+  claim all_treat_alike(index.areas, body.state(), run, result)
 
   // The row below the move counts too, since it decides whether the hero lands.
   move = Area.between(body.x, body.y, body.x + run, body.y + body.rise)

@@ -15,12 +15,19 @@ spec fn treats_alike(area: Area, state: State, run: Int, slack: Int) -> Bool {
       or has_edge(area, state.x + run, state.x + run + slack))
 }
 
-// Whether the copy that's `offset` to the right makes the same move in the next frame.
+spec fn all_treat_alike(areas: [Area], state: State, run: Int, slack: Int) -> Bool {
+  every area in areas { treats_alike(area, state, run, slack) }
+}
+
+// Whether the copy that's `offset` to the right makes the same move in the next frame. If they both
+// die, it doesn't matter where.
 spec fn moves_alike(world: World, run: Int, state: State, offset: Int) -> Bool {
   next = rules.next_state(world, run, state)
   other = shifted(state, offset)
-  other_next = shifted(next, if next.x == state.x + run { offset } else { 0 })
-  rules.next_state(world, run, other) == other_next
+  other_next = rules.next_state(world, run, other)
+  (rules.is_deadly(world, next.x, next.y)
+      or other_next == shifted(next, if next.x == state.x + run { offset } else { 0 }))
+    and rules.is_deadly(world, other_next.x, other_next.y) == rules.is_deadly(world, next.x, next.y)
     and rules.has_landed(world, other_next) == rules.has_landed(world, next)
     and every prize in world.prizes.areas {
       rules.frame_touches(prize, other, other_next) == rules.frame_touches(prize, state, next)
@@ -29,8 +36,10 @@ spec fn moves_alike(world: World, run: Int, state: State, offset: Int) -> Bool {
 
 proof fn copies_move_alike(world: World, run: Int, state: State, slack: Int, offset: Int) {
   require 0 <= offset <= slack and not rules.is_inside(world.walls.areas, state.x, state.y)
-  require every wall in world.walls.areas { treats_alike(wall, state, run, slack) }
-  require every prize in world.prizes.areas { treats_alike(prize, state, run, slack) }
+  require all_treat_alike(world.walls.areas, state, run, slack)
+  require all_treat_alike(world.one_way_tops.areas, state, run, slack)
+  require all_treat_alike(world.prizes.areas, state, run, slack)
+  require all_treat_alike(world.hazards.areas, state, run, slack)
   claim moves_alike(world, run, state, offset)
 
   x = rules.slide(world, state.x, state.y, run)
@@ -38,27 +47,41 @@ proof fn copies_move_alike(world: World, run: Int, state: State, slack: Int, off
   if x == state.x + run { climbs_alike(world, x, state.y, state.rise, offset) }
 }
 
-proof fn slides_alike(world: World, x: Int, y: Int, run: Int, offset: Int) {
-  require offset >= 0 and not rules.is_inside(world.walls.areas, x, y)
-  require every wall in world.walls.areas {
-    if wall.bottom <= y <= wall.top {
-      not has_edge(wall, x, x + offset) and not has_edge(wall, x + run, x + run + offset)
+// Whether none of the areas in a row has an edge between the copies, at either end of a slide.
+spec fn is_row_alike(areas: [Area], x: Int, y: Int, run: Int, offset: Int) -> Bool {
+  every area in areas {
+    if area.bottom <= y <= area.top {
+      not has_edge(area, x, x + offset) and not has_edge(area, x + run, x + run + offset)
     }
   }
+}
+
+proof fn slides_alike(world: World, x: Int, y: Int, run: Int, offset: Int) {
+  require offset >= 0 and not rules.is_inside(world.walls.areas, x, y)
+  require is_row_alike(world.walls.areas, x, y, run, offset)
+  require is_row_alike(world.hazards.areas, x, y, run, offset)
 
   spec stop = rules.slide(world, x, y, run)
-  claim rules.slide(world, x + offset, y, run) == if stop == x + run { stop + offset } else { stop }
+  spec stays_apart =
+    rules.is_deadly(world, x, y) or stop == x + run and not rules.is_deadly(world, stop, y)
+  claim rules.slide(world, x + offset, y, run) == if stays_apart { stop + offset } else { stop }
+}
+
+// Whether none of the areas along a climb has an edge between the copies.
+spec fn is_column_alike(areas: [Area], x: Int, y: Int, rise: Int, offset: Int) -> Bool {
+  every area in areas {
+    area.top < min(y, y + rise)
+      or area.bottom > max(y, y + rise)
+      or not has_edge(area, x, x + offset)
+  }
 }
 
 proof fn climbs_alike(world: World, x: Int, y: Int, rise: Int, offset: Int) {
   decreases max(rise, -rise)
   require offset >= 0
-  require every wall in world.walls.areas {
-    wall.top < min(y, y + rise)
-      or wall.bottom > max(y, y + rise)
-      or not has_edge(wall, x, x + offset)
-  }
-
+  require is_column_alike(world.walls.areas, x, y, rise, offset)
+  require is_column_alike(world.one_way_tops.areas, x, y, rise, offset)
+  require is_column_alike(world.hazards.areas, x, y, rise, offset)
   claim rules.climb(world, x + offset, y, rise) == rules.climb(world, x, y, rise)
 
   if rise > 0 { climbs_alike(world, x, y + 1, rise - 1, offset) }

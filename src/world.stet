@@ -15,6 +15,7 @@ pub type World {
   pub readonly lowest: Int,  // A hero who is below this has fallen out of the level.
 }
   claim every wall in @walls.areas { @lowest <= wall.bottom }
+  claim every row in @one_way_tops.areas { row.bottom == row.top }
   claim every prize in @prizes.areas { @lowest <= prize.bottom }
   claim every hazard in @hazards.areas { @lowest <= hazard.bottom }
 
@@ -38,10 +39,19 @@ pub spec fn World.is_of(self, level: Level) -> Bool {
     and (every id, hazard in level.hazards {
       is_grown(@hazards.areas[id], hero, hazard.x, hazard.y, hazard.width, hazard.height)
     })
-    and (every solid in level.solids { @lowest + hero.height - 1 <= solid.y })
-    and (@lowest == level.start.y
-      or (any solid in level.solids { @lowest + hero.height - 1 == solid.y })
-      or any area in @prizes.areas + @hazards.areas { @lowest == area.bottom })
+    and is_lowest(level, @lowest)
+}
+
+// Whether the hero is below every solid, prize and hazard just when it's below this y.
+pub spec fn is_lowest(level: Level, y: Int) -> Bool {
+  head = y + level.hero.height - 1
+  (every solid in level.solids { head <= solid.y })
+    and (every prize in level.prizes { head <= prize.y })
+    and (every hazard in level.hazards { head <= hazard.y })
+    and (y == level.start.y
+      or (any solid in level.solids { head == solid.y })
+      or (any prize in level.prizes { head == prize.y })
+      or any hazard in level.hazards { head == hazard.y })
 }
 
 // Whether an area has just the positions at which the hero overlaps a rectangle. Sharing an edge
@@ -78,18 +88,24 @@ pub fn World.new(level: Level) -> World {
   prizes = level.prizes.map(prize => grown(hero, prize.x, prize.y, prize.width, prize.height))
   hazards =
     level.hazards.map(hazard => grown(hero, hazard.x, hazard.y, hazard.width, hazard.height))
-  var lowest: Int = level.start.y
-  for solid in level.solids { lowest = min(lowest, solid.y - hero.height + 1) }
-  for prize in prizes { lowest = min(lowest, prize.bottom) }
-  for hazard in hazards { lowest = min(lowest, hazard.bottom) }
   World {
     walls: Index(walls),
     one_way_tops: Index(one_way_tops),
     prizes: Index(prizes),
     hazards: Index(hazards),
     gravity: level.gravity,
-    lowest,
+    lowest: lowest_of(level),
   }
+}
+
+fn lowest_of(level: Level) -> Int {
+  claim is_lowest(level, result)
+
+  bottoms = level.solids.map(solid => solid.y)
+    + level.prizes.map(prize => prize.y)
+    + level.hazards.map(hazard => hazard.y)
+  bottom = bottoms.min() else return level.start.y
+  min(level.start.y, bottom - level.hero.height + 1)
 }
 
 pub fn top_of(hero: Hero, solid: Solid) -> Area {
