@@ -7,6 +7,7 @@ import ./routes { no_risk }
 import ./rules
 import ./style { Style, is_allowed }
 import ./takeoffs { Goal }
+import ./world { World }
 
 pub type Move = jump(Jump) | walk(from: Size, prize: Size)
 
@@ -144,4 +145,44 @@ pub proof fn covers_each_flight(course: Course, style: Style, x: Int, y: Int, fr
   }
 
   if has_landed { is_on_a_ledge(course, end.x, end.y) }
+}
+
+// No ledge, and so no walk, has the hero overlap a hazard.
+pub proof fn ledges_are_safe(course: Course) {
+  claim every ledge in course.ledges.areas {
+    every hazard in course.world.hazards.areas { not hazard.overlaps(ledge) }
+  }
+
+  prove every ledge in course.ledges.areas {
+    every hazard in course.world.hazards.areas { not hazard.overlaps(ledge) }
+  } by {
+    if hazard.overlaps(ledge) {
+      prove rules.can_stand(course.world, max(hazard.left, ledge.left), ledge.top)
+    }
+  }
+}
+
+// Nor does a jump that's said to land, from any of its takeoffs, on either leg of any frame.
+pub proof fn jumps_are_safe(course: Course, jump: Jump, x: Int, frames: Int) {
+  require course.allows(jump) and jump.goal is not :fatal_prize(_) and jump.first <= x <= jump.last
+
+  spec y = course.ledges.areas[jump.from].top
+  claim if rules.lasts(course.world, jump.style, x, y, frames) {
+    every hazard in course.world.hazards.areas {
+      not rules.touches(course.world, jump.style, x, y, frames, hazard)
+    }
+  }
+
+  prove course.works(jump.from, jump.style, x, jump.goal)
+  prove every other: Int {
+    if rules.lasts(course.world, jump.style, x, y, frames)
+        and rules.lasts(course.world, jump.style, x, y, other) {
+      other == frames
+    }
+  } by {
+    takeoffs.stays_over(course.world, jump.style, x, y, other, frames - 1)
+    takeoffs.stays_over(course.world, jump.style, x, y, frames, other - 1)
+  }
+
+  survivors_touch_no_hazard(course.world, jump.style, x, y, frames)
 }

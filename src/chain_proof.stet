@@ -1,4 +1,4 @@
-// Why chains cover all that a player can do.
+// Why chains cover all that a player can do, and why their moves are safe.
 part of chain
 
 pub proof fn is_a_witness(course: Course, moves: [Move], from: Size, to: Goal) {
@@ -49,5 +49,34 @@ proof fn is_on_a_ledge(course: Course, x: Int, y: Int) {
 
   prove every wall in course.world.walls.areas { wall.top < Int.max_value() } by {
     prove wall.has(wall.left, wall.top)
+  }
+}
+
+proof fn survivors_touch_no_hazard(world: World, style: Style, x: Int, y: Int, frames: Int) {
+  decreases frames
+
+  spec end = rules.state_after(world, style, x, y, frames)
+  claim if not rules.is_deadly(world, end.x, end.y) {
+    every hazard in world.hazards.areas { not rules.touches(world, style, x, y, frames, hazard) }
+  }
+
+  if frames > 0 {
+    survivors_touch_no_hazard(world, style, x, y, frames - 1)
+    stops_at_hazards(world, style.run, rules.state_after(world, style, x, y, frames - 1))
+  }
+}
+
+proof fn stops_at_hazards(world: World, run: Int, state: rules.State) {
+  spec next = rules.next_state(world, run, state)
+  claim if not rules.is_deadly(world, next.x, next.y) {
+    not rules.is_deadly(world, state.x, state.y)
+      and every hazard in world.hazards.areas { not rules.frame_touches(hazard, state, next) }
+  }
+
+  prove every hazard in world.hazards.areas {
+    if rules.frame_touches(hazard, state, next) {
+      rules.is_deadly(world, max(hazard.left, min(state.x, next.x)), state.y)
+        or rules.is_deadly(world, next.x, max(hazard.bottom, min(state.y, next.y)))
+    }
   }
 }

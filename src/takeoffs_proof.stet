@@ -35,7 +35,7 @@ proof fn achieves_what_its_bundle_does(
   }
 }
 
-proof fn stays_over(world: World, style: Style, x: Int, y: Int, early: Int, late: Int) {
+pub proof fn stays_over(world: World, style: Style, x: Int, y: Int, early: Int, late: Int) {
   claim if early <= late and rules.is_airborne(world, style, x, y, late) {
     rules.is_airborne(world, style, x, y, early)
   }
