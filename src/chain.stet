@@ -173,7 +173,6 @@ pub proof fn jumps_are_safe(course: Course, jump: Jump, x: Int, frames: Int) {
     }
   }
 
-  prove course.works(jump.from, jump.style, x, jump.goal)
   prove every other: Int {
     if rules.lasts(course.world, jump.style, x, y, frames)
         and rules.lasts(course.world, jump.style, x, y, other) {

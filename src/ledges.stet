@@ -41,6 +41,7 @@ pub fn find_all(world: World) -> Index {
       any row in rows[..at] { row.contains(ledge) }
     }
 
+    // No place on the rows so far is on two ledges, and none is left out.
     invariant are_apart(ledges)
     invariant every row in rows[..at] { is_filled(world, row, row.right + 1, ledges) }
 
@@ -61,6 +62,7 @@ fn surfaces(tops: [Area]) -> List<Area> {
   var joined = List<Area>()
   sorted = tops.sorted_by(row => (row.top, row.left))
   for at, row in sorted {
+    // No top is lost, and only the last row can still grow.
     invariant every done in sorted[..at] { is_in_a_row(done, joined) }
     invariant if joined.last() is some(last) {
       every next in sorted[at..] {
@@ -92,6 +94,8 @@ fn open_parts(world: World, row: Area) -> List<Area> {
     invariant left == row.left or left > row.left and not rules.is_clear(world, left - 1, row.top)
     invariant every done in covers[..at] { done.right < left }
     invariant every part in parts { is_open_part(world, row, part) and part.right < left }
+
+    // All of the row before `left` is accounted for.
     invariant is_filled(world, row, left, parts)
 
     if left < cover.left { parts.push(Area { ..row, left, right: cover.left - 1 }) }
