@@ -47,6 +47,20 @@ expect_text '1,000 of 1,000 ledges and 1 of 1 prize'
 traps=$(grep -c 'no prize is lost by going there' out)
 [ "$traps" = 999 ] || { echo "expected 999 places with no way back, but got $traps"; exit 1; }
 
+# Without the lava, each miss would fall a billion units.
+echo 'A one-way bridge with 20,000 spikes, over lava'
+awk -v top="$hero, $styles" 'BEGIN {
+  box = "\"x\": %d, \"y\": %d, \"width\": %d, \"height\": %d}"
+  printf "{%s, \"solids\": [{\"one_way\": true, " box ", {" box, top, 0, -8, 1300000, 8, 0, -1e9, 1, 1
+  printf "], \"hazards\": [{\"name\": \"lava\", " box, -1e6, -100, 1e7, 1
+  for (n = 1; n <= 20000; n++) printf ", {\"name\": \"spike\", " box, n * 60, 0, 8, 8
+  print "]}"
+}' > level.json
+run check level.json
+expect_text '20,001 of 20,002 ledges'
+run replay level.json --x 0 --y 0 --run -4 --jump 12
+expect_text 'The hero dies on lava.'
+
 echo 'The largest numbers'
 max=1000000000
 cat > level.json <<END
@@ -63,3 +77,18 @@ run list level.json 1
 expect_text 'run +1000000000, jump 1000000000  from x -1999999999..-1000000001, y 0'
 run replay level.json --x -1999999999 --y 0 --run $max --jump $max
 expect_text 'frame 3: x 1000000001, y 0'
+
+echo 'The largest numbers, with a one-way solid and a hazard'
+cat > level.json <<END
+{
+  "hero": {"width": $max, "height": $max}, "gravity": $max,
+  "run_speeds": [1, $max], "jump_strengths": [$max], "start": {"x": -1999999999, "y": 0},
+  "solids": [{"x": -$max, "y": -$max, "width": 1, "height": $max, "one_way": true}],
+  "hazards": [{"name": "wire", "x": $max, "y": $max, "width": 1, "height": 1}]
+}
+END
+run check level.json
+expect_text '1 of 1 ledge'
+run replay level.json --x -1999999999 --y 0 --run $max --jump $max
+expect_text 'frame 2: x 1, y 1000000000'
+expect_text 'The hero dies on wire.'
