@@ -47,17 +47,18 @@ The hero dies at the first position where it overlaps a hazard, in step 1 or 2, 
 
 It touches a prize by overlapping it anywhere along the way, up to and including where it dies. It can't steer in the air. A ledge is an unbroken row of positions where it can stand, and it can walk to any of them and take off at any speed. [NOTES.md](NOTES.md) has the other decisions.
 
-A level of 10,000 platforms, with 27 jump styles, takes about 5 seconds on four cores if they're scattered, and up to about 20 if they make one long climb or descent, where a miss falls a long way. Each frame is traced, down to the level's lowest solid or prize, so long flights are slow: with gravity 1, one solid a billion units down makes 1,000 platforms take 40 seconds, and a jump strength of ten million makes two take 10. `check` prints each prize's whole route, which comes to 400 MB for a row of 3,000 platforms with a coin on each.
+A level of 10,000 platforms, with 27 jump styles, takes about 5 seconds on four cores if they're scattered, and up to about 20 if they make one long climb or descent, where a miss falls a long way. Each frame is traced, down to the level's lowest solid, prize or hazard, so long flights are slow: with gravity 1, one solid a billion units down makes 1,000 platforms take 40 seconds, and a jump strength of ten million makes two take 10. A wide hazard ends the falls that reach it: with lava just under those 1,000 platforms, they take a tenth of a second. `check` prints each prize's whole route, which comes to 400 MB for a row of 3,000 platforms with a coin on each.
 
 ## What's proved and what's tested
 **Proved,** for every level, against the unit-by-unit rules in src/rules.stet:
-- In no frame does the hero pass through a solid, at any speed.
-- A replay gives each frame once and in order, with the position that the rules give and just the prizes that are first touched in it. It ends when the rules say, and says truly whether the hero landed.
+- In no frame does the hero pass through an ordinary solid, or down through the top of a one-way solid, at any speed. A frame ends at the first position that overlaps a hazard.
+- No ledge, and no jump that's said to land, has the hero overlap a hazard. So no walk does, and no route to a ledge or a prize.
+- A replay gives each frame once and in order, with the position that the rules give and just the prizes that are first touched in it. It ends when the rules say, and says truly whether the hero landed, died or fell out, and which hazard it died on.
 - Every place where the hero can stand is on exactly one ledge. The hero can stand all along a ledge, and not just past either end. The styles that are tried are just those that the level allows.
 - Every position of a takeoff interval achieves its landing or its prize, and the ledge's positions just beside it don't. No takeoff that works is left out, in any style, unless it lands on its own ledge or is for a prize that can be walked to. Each jump's number of positions is right, and so is whether it needs timing.
 
 **Proved, given a check on every run.** The route search isn't proved itself. Its answer is checked, and the rest follows from that check, for the chains of moves in src/chain.stet. Those are proved to cover every step and every flight that a player can make from the start.
-- A ledge or a prize is called reachable if, and only if, some chain leads to it. If a prize isn't, the same goes for touching it in a fall out of the level.
+- A ledge or a prize is called reachable if, and only if, some chain leads to it. If a prize isn't, the same goes for touching it in a flight that dies.
 - Each route can be played from the start to its goal, its hardest jump is as stated, and no chain has a more forgiving one.
 - The places with no way back have just the ledges that can be reached from the start and can't return to it. Each has just the ledges that can be reached from each other, and just the prizes that are lost there.
 
@@ -69,4 +70,4 @@ It's also checked on every run that each landing is on exactly one ledge. If a c
 - What the four commands print, and their exit codes. That includes naming the jump styles wherever something can't be reached, and that a printed row replays as printed.
 - Which of two equally forgiving routes is shown, and that each part of a route is the best route to where it ends.
 
-Reading a level, the names of ledges, the order of `list`'s rows and the messages for bad input are tested by examples. test/size.sh runs large levels and the largest numbers, and test/lost_output.sh a full disk.
+Reading a level, the names of ledges, the order of `list`'s rows and the messages for bad input, with the hazard that they name, are tested by examples. test/size.sh runs large levels and the largest numbers, and test/lost_output.sh a full disk.
