@@ -107,6 +107,11 @@ pub fn Course.new(take level: Level) -> Course {
   }
 
   if not world.walls.overlapping(spot).is_empty() { fail BadStart.inside_a_solid }
+
+  // What's left of standing is something to stand on, and the ledges have just those places.
+  prove rules.can_stand(world, level.start.x, level.start.y)
+    == any ledge in all_ledges.areas { ledge.overlaps(spot) }
+
   start = all_ledges.overlapping(spot).first() else fail BadStart.in_the_air
   styles = style.all_of(level.run_speeds, level.jump_strengths)
   ledge_names = names_of(level, all_ledges)
