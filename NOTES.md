@@ -1,7 +1,7 @@
 # Notes
 
 ## Open questions about the spec
-None. The owner has settled the earlier ones, and their answers are among the rules below or in README.md.
+- Should `check --brief` name the jump styles? Its ticket asks for just a count and a line for each prize, but rule 5 and SPEC.md say that a claim of unreachability always names them. The rule is kept: if the hero can't have some prize, the short report ends with the full report's line `Jump styles considered: …`. Otherwise it has no such line.
 
 ## Rules that must always hold
 1. A listed jump lands where it says, from every one of its takeoff positions, when I replay it frame by frame.
@@ -11,6 +11,7 @@ None. The owner has settled the earlier ones, and their answers are among the ru
 5. Whenever I'm told that something can't be reached, I'm told which jump styles were considered.
 6. No route has a hardest jump that's more forgiving than the one on the route that I'm shown.
 7. No ledge, walk, route or jump that's said to land ever has the hero overlap a hazard, however thin it is and however fast the hero goes.
+8. The short report and the full one never disagree on a prize, on its hardest jump, or on the exit code.
 
 ## Other rules that a user would notice
 - A jump style is one running speed, one direction and one strength, held until the landing. Running off an edge is a style too, with strength 0. No speed needs a run-up.
@@ -28,6 +29,7 @@ None. The owner has settled the earlier ones, and their answers are among the ru
 - Each part of a route that begins at the start is the best route to where that part ends. Ties go to fewer moves, then to the more forgiving last move, then to the slower one, and then to the weaker one, whichever ledge it leaves from and whichever way it runs. A walk is the slowest of all.
 - A prize in the air counts if the jump lands anywhere, even in a place with no way back.
 - Ledges with no way back are grouped into one place if each can be reached from the others. Such a place doesn't change the exit code, since many levels go only one way.
+- In the short report, prizes that tie keep the level's order, and all that the hero can't have count as tied. Its second column begins two spaces after the longest name, measured in terminal columns as in the other tables.
 - `list` leaves out landings on the ledge that the jump began on, and jumps for a prize that can be walked to from that ledge.
 - `replay` takes any speed and strength, even one that the level doesn't list.
 - A level with an unknown field is refused.
