@@ -5,12 +5,13 @@
 Build it with `stet release -o out/jumps`, and then:
 
     out/jumps check examples/cave.json      # the whole report, as in examples/cave.txt
+    out/jumps check examples/cave.json --brief    # just a line for each prize
     out/jumps route examples/cave.json 6    # the best route to ledge 6
     out/jumps list examples/cave.json 4     # every jump from ledge 4, or with no number from all
     out/jumps replay examples/cave.json --x 176 --y 20 --run +3 --jump 8    # frame by frame
     out/jumps check examples/forge.json     # with hazards and one-way solids, as in examples/forge.txt
 
-The second prints:
+The `route` command there prints:
 
     Route to ledge 6 (perch), whose hardest jump works from 2 positions:
       run +3, jump 8  from x 45..63, y 0     19 positions  lands on ledge 3 (stump)
@@ -18,6 +19,17 @@ The second prints:
       run +3, jump 8  from x 176..177, y 20  2 positions   lands on ledge 6 (perch)  <- hardest
 
 An interval includes both of its ends. `jump 0` is running off an edge, and it has `no timing` if it works wherever the hero's last stride falls.
+
+For a build log, give `check` the option `--brief`, before or after the level:
+
+    The hero can reach 2 of 4 prizes.
+      coin   only by dying
+      crown  never touched
+      key    2 positions
+      door   19 positions
+      Jump styles considered: run -3, 0, +3 with jump 0, 5, 8, and no steering in the air.
+
+A prize's line gives the hardest jump on its best route, or why the hero can't have it. The worst come first: those that it can't have, then the rest from the fewest positions to the most, then those with `no timing`. The last line is only there if the hero can't have some prize. The exit code is the same as for the full report, and the other commands refuse the option.
 
 The exit code is 1 if `check` finds an unreachable prize or `route` finds no route, 2 for a bad level or command line, 101 if the output couldn't be written or the program failed, and otherwise 0.
 

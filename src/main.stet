@@ -13,10 +13,14 @@ import ./wording
 
 // Works out where a platform game's hero can get to. LEVEL is a JSON file, or - for standard input.
 type Command =
-  | check(level: cli.FileOrDash)              // report what can be reached, and the best routes
+  | check(level: cli.FileOrDash, Detail)      // report what can be reached, in full or with --brief
   | route(level: cli.FileOrDash, ledge: Int)  // show the best route to a ledge
   | list(level: cli.FileOrDash, ledge: Int?)  // list the jumps from one ledge, or from all
   | replay(level: cli.FileOrDash, Takeoff)    // play one jump, frame by frame
+
+data Detail {
+  brief: Bool,  // print just a count and a line for each prize, the worst first
+}
 
 data Takeoff {
   x: Position,      // where the hero's left side is at takeoff
@@ -26,6 +30,7 @@ data Takeoff {
 }
 
 Command is cli.Cli
+Detail is cli.Cli
 Takeoff is cli.Cli
 
 // The level or the command line can't be used.
@@ -49,10 +54,15 @@ fn ledge_id(course: Course, number: Int) -> Size {
 }
 
 // Returns whether every prize can be reached.
-fn print_report(take course: Course) -> Bool {
+fn print_report(take course: Course, detail: Detail) -> Bool {
   survey = Survey(course)
-  report.whole(survey, section => Console.print(section.trim_end()))
-  survey.reached_prizes().size == survey.course.level.prizes.size
+  if detail.brief {
+    Console.print(report.brief(survey).trim_end())
+  } else {
+    report.whole(survey, section => Console.print(section.trim_end()))
+  }
+
+  survey.reaches_every_prize()
 }
 
 // Returns whether there is a route.
@@ -102,7 +112,7 @@ fn print_replay(course: Course, takeoff: Takeoff) {
 
 fn execute(command: Command) -> u8 {
   match command {
-    :check(file) => if not print_report(read_course(file)) { return 1 }
+    :check(file, detail) => if not print_report(read_course(file), detail) { return 1 }
     :route(file, ledge) => if not print_route(read_course(file), ledge) { return 1 }
     :list(file, ledge) => print_jumps(read_course(file), ledge)
     :replay(file, takeoff) => print_replay(read_course(file), takeoff)

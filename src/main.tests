@@ -1,7 +1,7 @@
 // These tests run the real main on a simulated machine.
 import json
 import server/scenarios { CommandResult, run_command }
-import ./level { Hero, Level, Prize, Solid }
+import ./level { Hazard, Hero, Level, Prize, Solid }
 import ./samples { hazard, level_of, one_way, prize, random_level, solid }
 import ./transcript { lines_of }
 
@@ -377,5 +377,150 @@ test "check reports on a level with both hazards and one-way solids" with scenar
     expect run_command("check forge.json")
       == CommandResult { exit_code: 1, stdout: forge_report.utf8_lossy() }
     expect expect_rows_to_replay("forge.json") == 15
+  })
+}
+
+// The gap to the island is easier than the one from there to the rock.
+fn with_islands(prizes: [Prize], scene: fn(), hazards: [Hazard] = []) {
+  solids = [solid(0, -2, 20, 2), solid(32, -2, 10, 2), solid(58, -2, 6, 2)]
+  with_tall_hero(Level { ..level_of(solids, prizes, hazards), run_speeds: [0, 2] }, scene)
+}
+
+test "--brief, before or after the level, prints a line for each prize" with scenarios {
+  with_islands([prize("old map", 5, 0), prize("key", 36, 0), prize("gem", 61, 0)], () => {
+    expect run_command(each("check level.json --brief", "check --brief level.json")) == printed("""
+      The hero can reach 3 of 3 prizes.
+        gem      5 positions
+        key      9 positions
+        old map  no timing
+      """)
+  })
+}
+
+test "prizes that tie in the short report keep the level's order" with scenarios {
+  prizes = [
+    prize("zinc", 40, 0),
+    prize("welcome mat", 9, 0),
+    prize("amber", 34, 0),
+    prize("bell", 3, 0),
+    prize("high coin", 10, 11),
+  ]
+  with_islands(prizes, () => {
+    expect run_command("check --brief level.json") == printed("""
+      The hero can reach 5 of 5 prizes.
+        high coin    3 positions
+        zinc         9 positions
+        amber        9 positions
+        welcome mat  no timing
+        bell         no timing
+      """)
+  })
+}
+
+test "prizes that the hero can't have come first, as a tie, and the styles are named"
+    with scenarios {
+  prizes = [
+    prize("map", 5, 0),
+    prize("sun", 5, 90),
+    prize("gem", 61, 0),
+    prize("pearl", 23, -4),
+    prize("moon", 9, 90),
+  ]
+  with_islands(prizes, () => {
+    expect run_command("check level.json --brief") == printed(
+      """
+        The hero can reach 2 of 5 prizes.
+          sun    never touched
+          pearl  only by dying
+          moon   never touched
+          gem    5 positions
+          map    no timing
+          Jump styles considered: run -2, 0, +2 with jump 0, 4, and no steering in the air.
+        """,
+      exit_code: 1,
+    )
+  })
+}
+
+test "the short report of a level with no prizes is just its count" with scenarios {
+  with_islands([], () => {
+    expect run_command("check level.json --brief") == printed("The hero can reach 0 of 0 prizes.")
+  })
+}
+
+test "the short report words its numbers as the full one does" with scenarios {
+  banner = Prize { ..prize("banner", 0, 8), width: 1200 }
+  level = Level {
+    ..level_of([solid(0, -2, 1300, 2)], [banner]),
+    hero: Hero { width: 2, height: 3 },
+    run_speeds: [0, 2],
+    jump_strengths: [4],
+  }
+
+  with_level(level, () => {
+    expect run_command("check - --brief", input: json.encode(level))
+      == printed("The hero can reach 1 of 1 prize.\n  banner  1,201 positions")
+  })
+}
+
+test "the short report lines up names by their width, and not their bytes" with scenarios {
+  with_islands([prize("épée", 5, 0), prize("宝石箱", 6, 0), prize("x", 7, 0)], () => {
+    expect run_command("check level.json --brief") == printed("""
+      The hero can reach 3 of 3 prizes.
+        épée    no timing
+        宝石箱  no timing
+        x       no timing
+      """)
+  })
+}
+
+test "the short report knows hazards and one-way solids" with scenarios {
+  solids = [solid(0, -2, 14, 2), one_way(4, 7, 10, 1), one_way(22, 11, 20, 1), solid(30, -2, 20, 2)]
+  prizes = [
+    Prize { ..prize("door", 46, 0), width: 2, height: 4 },
+    Prize { ..prize("key", 38, 13), width: 2, height: 2 },
+  ]
+  hazards = [hazard("lava", -20, -14, 90, 2), hazard("saw", 30, 12, 2, 2)]
+  with_tall_hero(Level { ..level_of(solids, prizes, hazards), run_speeds: [0, 2] }, () => {
+    expect run_command("check level.json --brief") == printed("""
+      The hero can reach 2 of 2 prizes.
+        key   3 positions
+        door  5 positions
+      """)
+  })
+}
+
+test "the short report leaves out a place with no way back" with scenarios {
+  prizes = [Prize { ..prize("door", 50, -30), width: 2, height: 3 }, prize("key", 4, 12)]
+  level = level_of([solid(0, -2, 20, 2), solid(20, -32, 40, 2)], prizes)
+  with_tall_hero(Level { ..level, run_speeds: [0, 2] }, () => {
+    expect run_command("check level.json --brief") == printed("""
+      The hero can reach 2 of 2 prizes.
+        key   2 positions
+        door  no timing
+      """)
+  })
+}
+
+test "--brief refuses a bad level as check does" with scenarios {
+  with_islands([prize("key", 36, 0)], hazards: [hazard("spikes", 1, 0, 2, 1)], scene: () => {
+    expect run_command("check level.json --brief")
+      == refused("level.json: the hero starts on a hazard: spikes")
+    expect run_command("check none --brief") == refused("none: no such file or folder")
+  })
+}
+
+test "the other commands refuse --brief" with scenarios {
+  with_cave(() => {
+    command =
+      each("list cave.json", "route cave.json 3", "replay cave.json --x 0 --y 0 --run 0 --jump 5")
+    expect run_command(command).exit_code == 0
+    expect run_command("{command} --brief") == refused("unknown option --brief (see --help)")
+  })
+}
+
+test "the help mentions --brief" with scenarios {
+  with_cave(() => {
+    expect run_command(each("--help", "check --help")).stdout.contains("--brief")
   })
 }

@@ -20,6 +20,34 @@ pub fn whole<E>(survey: Survey, print: fn(Str) fails E) {
   }
 }
 
+// A count and a line for each prize. It builds no route, so it stays short and quick.
+pub fn brief(survey: Survey) -> Text {
+  course = survey.course
+  heading = "The hero can reach {prize_count(survey)}."
+  rows: List<List<Text>> = worst_first(survey).map(id => {
+    verdict = if survey.reaches(:prize(id)) {
+      wording.margin(survey.margin_to(:prize(id)))
+    } else {
+      why_unreachable(survey, id)
+    }
+
+    [wording.prize(course, id), verdict]
+  })
+
+  if survey.reaches_every_prize() {
+    "{heading}\n{wording.indented(rows)}"
+  } else {
+    denial(course, heading, rows)
+  }
+}
+
+// The prizes that can't be reached, and then the rest by their hardest jumps. The sort is stable.
+fn worst_first(survey: Survey) -> List<Size> {
+  survey.course.prize_ids().sorted_by(id => {
+    if survey.reaches(:prize(id)) { (true, survey.margin_to(:prize(id))) } else { (false, 0) }
+  })
+}
+
 pub fn route_to_ledge(survey: Survey, id: Size) -> Text {
   name = wording.ledge(survey.course, id)
   if survey.reaches(:ledge(id)) { return route(survey, :ledge(id), name) }
@@ -34,20 +62,27 @@ fn denial(course: Course, heading: Str, rows: [List<Text>]) -> Text {
 fn summary(survey: Survey) -> Text {
   course = survey.course
   ledges = "{survey.reached_ledges().size.with_commas()} of {course.ledges.areas.size.with_noun("ledge", "ledges")}"
-  prizes = "{survey.reached_prizes().size.with_commas()} of {course.level.prizes.size.with_noun("prize", "prizes")}"
   start = wording.ledge(course, course.start)
-  denial(course, "From {start}, the hero can reach {ledges} and {prizes}.", [])
+  denial(course, "From {start}, the hero can reach {ledges} and {prize_count(survey)}.", [])
+}
+
+fn prize_count(survey: Survey) -> Text {
+  all = survey.course.level.prizes.size
+  "{survey.reached_prizes().size.with_commas()} of {all.with_noun("prize", "prizes")}"
+}
+
+fn why_unreachable(survey: Survey, id: Size) -> Text {
+  if survey.reaches(:fatal_prize(id)) { "only by dying" } else { "never touched" }
 }
 
 fn unreachable_prizes(survey: Survey) -> Text? {
   var rows = List<List<Text>>()
   for id, prize in survey.course.level.prizes {
     if survey.reaches(:prize(id)) { continue }
-    why = if survey.reaches(:fatal_prize(id))
+    var why = why_unreachable(survey, id)
+    if survey.reaches(:fatal_prize(id))
         and survey.route_to(:fatal_prize(id)).last() is some(:jump(jump)) {
-      "only by dying, as with {jump.style} {wording.takeoff_range(survey.course, jump)}"
-    } else {
-      "never touched"
+      why.add(", as with {jump.style} {wording.takeoff_range(survey.course, jump)}")
     }
 
     rows.push([prize.name, why])

@@ -77,6 +77,10 @@ pub fn Survey.reached_prizes(self) -> List<Size> {
   @course.prize_ids().filter(id => @reaches(:prize(id)))
 }
 
+pub fn Survey.reaches_every_prize(self) -> Bool {
+  @course.prize_ids().all(id => @reaches(:prize(id)))
+}
+
 // The margin of the hardest jump on the best route.
 pub fn Survey.margin_to(self, goal: Goal) -> Int {
   require @reaches(goal)
