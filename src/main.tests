@@ -1,5 +1,6 @@
 // These tests run the real main on a simulated machine.
 import json
+import random
 import server/scenarios { CommandResult, run_command }
 import ./level { Hazard, Hero, Level, Prize, Solid }
 import ./samples { hazard, level_of, one_way, prize, random_level, solid }
@@ -217,6 +218,57 @@ test "check and route print what the model finds, and exit by it" (seed: u64) wi
       findings.expect_route(ledge.spot(), lines_of(routed.stdout))
       expect routed.exit_code == if findings.from_start.has(ledge.spot()) { 0 } else { 1 }
     }
+  })
+}
+
+// A random level with enough prizes for many to tie, and names of several lengths.
+fn random_level_of_prizes(seed: u64) -> Level {
+  var level = random_level(seed), rng = random.new(seed)
+  for number in 0..rng.below(3) * 12 {
+    level.prizes.push(
+      prize("{"q".repeat(rng.below(5))}{number}", rng.below(30) - 12, rng.below(16) - 4)
+    )
+  }
+
+  level
+}
+
+test "check --brief prints what the model finds, and exits by it" (seed: u64) with scenarios {
+  level = random_level_of_prizes(seed)
+  findings = transcript.Findings(level)
+  exit_code: u8 = if findings.has_every_prize() { 0 } else { 1 }
+  with_level(level, () => {
+    expect run_command("check level.json --brief")
+      == CommandResult { exit_code, stdout: findings.brief() }
+  })
+}
+
+// What a full report says of a prize, in the short report's words.
+fn verdict_in(full_report: Str, name: Str) -> Text {
+  for line in lines_of(full_report) {
+    if line == "Route to {name}, which needs no timing:" { return "no timing" }
+    if line.strip_prefix("Route to {name}, whose hardest jump works from ") is some(rest) {
+      return rest.trim_suffix(":")
+    }
+
+    if line == "{name} never touched" { return "never touched" }
+    if line.starts_with("{name} only by dying, as with ") { return "only by dying" }
+  }
+
+  panic("the full report leaves out {name}")
+}
+
+test "the short report and the full one agree on each prize, and on the exit code" (seed: u64)
+    with scenarios {
+  level = random_level_of_prizes(seed)
+  with_level(level, () => {
+    (short, full) = (run_command("check level.json --brief"), run_command("check level.json"))
+    expect short.exit_code == full.exit_code
+
+    lines = lines_of(short.stdout)
+    expect lines_of(full.stdout)[0].ends_with(" and {lines[0].trim_prefix("The hero can reach ")}")
+    expect lines[1..1 + level.prizes.size].sorted()
+      == level.prizes.map(prize => "{prize.name} {verdict_in(full.stdout, prize.name)}").sorted()
   })
 }
 

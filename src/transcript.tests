@@ -200,6 +200,29 @@ pub fn Findings.expect_report(self, output: Str) {
   for at, prize in prizes { @expect_route(prize, sections[at]) }
 }
 
+// What `check --brief` prints, to the byte. The prizes' names are ASCII.
+pub fn Findings.brief(self) -> Text {
+  var rows = List<(Text, Text)>()
+  for id, prize in @level.prizes {
+    if @from_start.has(:prize(id)) { continue }
+    why = if @from_start.has(:fatal_prize(id)) { "only by dying" } else { "never touched" }
+    rows.push((prize.name, why))
+  }
+
+  reached = @level.prizes.size - rows.size
+  for margin in 1..=no_timing {
+    for id, prize in @level.prizes {
+      if @from_start.get(:prize(id)) == margin { rows.push((prize.name, positions(margin))) }
+    }
+  }
+
+  longest = @level.prizes.map(prize => prize.name.size).max() else 0
+  var text = "The hero can reach {reached} of {@level.prizes.size.with_noun("prize", "prizes")}.\n"
+  for (name, verdict) in rows { text.add("  {name.pad_end(longest)}  {verdict}\n") }
+  if not @has_every_prize() { text.add("  {styles_line(@level)}\n") }
+  text
+}
+
 // The rows that could be printed for a prize that can't be reached.
 fn Findings.excuses(self, id: Int, reached: [Ledge]) -> List<Text> {
   name = @level.prizes[id].name
