@@ -72,6 +72,7 @@ A level of 10,000 platforms, with 27 jump styles, takes about 5 seconds on four 
 **Proved, given a check on every run.** The route search isn't proved itself. Its answer is checked, and the rest follows from that check, for the chains of moves in src/chain.stet. Those are proved to cover every step and every flight that a player can make from the start.
 - A ledge or a prize is called reachable if, and only if, some chain leads to it. If a prize isn't, the same goes for touching it in a flight that dies.
 - Each route can be played from the start to its goal, its hardest jump is as stated, and no chain has a more forgiving one.
+- The short report's list has each prize once, with the worst first and ties in the level's order.
 - The places with no way back have just the ledges that can be reached from the start and can't return to it. Each has just the ledges that can be reached from each other, and just the prizes that are lost there.
 
 It's also checked on every run that each landing is on exactly one ledge. If a check fails, the program stops with an error.
@@ -79,7 +80,7 @@ It's also checked on every run that each landing is on exactly one ledge. If a c
 **The proofs stop** at the values that are handed over to be printed, and begin with the level as it was read. They don't say that a run finishes, or that the checks pass.
 
 **Only tested,** against a separate model that plays every takeoff of small random levels one unit at a time:
-- What the four commands print, and their exit codes. That includes naming the jump styles wherever something can't be reached, and that a printed row replays as printed.
+- What the four commands print, and their exit codes. That includes naming the jump styles wherever something can't be reached, that a printed row replays as printed, and that the short report and the full one agree on each prize and on the exit code.
 - Which of two equally forgiving routes is shown, and that each part of a route is the best route to where it ends.
 
 Reading a level, the names of ledges, the order of `list`'s rows and the messages for bad input, with the hazard that they name, are tested by examples. test/size.sh runs large levels and the largest numbers, and test/lost_output.sh a full disk.

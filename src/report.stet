@@ -1,8 +1,8 @@
 // What the check and route commands print.
-import ./chain { Move }
+import ./chain { Move, can_reach }
 import ./course { Course }
 import ./routes { no_risk }
-import ./survey { Survey }
+import ./survey { Survey, is_best }
 import ./takeoffs { Goal }
 import ./traps
 import ./wording
@@ -22,6 +22,8 @@ pub fn whole<E>(survey: Survey, print: fn(Str) fails E) {
 
 // A count and a line for each prize. It builds no route, so it stays short and quick.
 pub fn brief(survey: Survey) -> Text {
+  claim Survey.route_to never called
+
   course = survey.course
   heading = "The hero can reach {prize_count(survey)}."
   rows: List<List<Text>> = worst_first(survey).map(id => {
@@ -43,9 +45,30 @@ pub fn brief(survey: Survey) -> Text {
 
 // The prizes that can't be reached, and then the rest by their hardest jumps. The sort is stable.
 fn worst_first(survey: Survey) -> List<Size> {
+  // No prize is left out or listed twice.
+  claim result.size == survey.course.level.prizes.size
+  claim every id in 0..survey.course.level.prizes.size { result.has(id) }
+
+  claim every later in 0..result.size {
+    every earlier in 0..later { goes_above(survey.course, result[earlier], result[later]) }
+  }
+
   survey.course.prize_ids().sorted_by(id => {
     if survey.reaches(:prize(id)) { (true, survey.margin_to(:prize(id))) } else { (false, 0) }
   })
+}
+
+// Whether one prize is in more trouble than another, or in as much and earlier in the level.
+spec fn goes_above(course: Course, id: Size, other: Size) -> Bool {
+  has_other = can_reach(course, course.start, :prize(other))
+  if not can_reach(course, course.start, :prize(id)) { return has_other or id < other }
+  has_other and any margin: Int {
+    any other_margin: Int {
+      is_best(course, :prize(id), margin)
+        and is_best(course, :prize(other), other_margin)
+        and (margin < other_margin or margin == other_margin and id < other)
+    }
+  }
 }
 
 pub fn route_to_ledge(survey: Survey, id: Size) -> Text {
@@ -72,6 +95,14 @@ fn prize_count(survey: Survey) -> Text {
 }
 
 fn why_unreachable(survey: Survey, id: Size) -> Text {
+  require id < survey.course.level.prizes.size and not survey.reaches(:prize(id))
+  claim result
+    == if can_reach(survey.course, survey.course.start, :fatal_prize(id)) {
+      "only by dying"
+    } else {
+      "never touched"
+    }
+
   if survey.reaches(:fatal_prize(id)) { "only by dying" } else { "never touched" }
 }
 

@@ -78,6 +78,9 @@ pub fn Survey.reached_prizes(self) -> List<Size> {
 }
 
 pub fn Survey.reaches_every_prize(self) -> Bool {
+  claim result
+    == every id in 0..@course.level.prizes.size { can_reach(@course, @course.start, :prize(id)) }
+
   @course.prize_ids().all(id => @reaches(:prize(id)))
 }
 
