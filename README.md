@@ -59,7 +59,7 @@ The hero dies at the first position where it overlaps a hazard, in step 1 or 2, 
 
 It touches a prize by overlapping it anywhere along the way, up to and including where it dies. It can't steer in the air. A ledge is an unbroken row of positions where it can stand, and it can walk to any of them and take off at any speed. [NOTES.md](NOTES.md) has the other decisions.
 
-A level of 10,000 platforms, with 27 jump styles, takes about 5 seconds on four cores if they're scattered, and up to about 20 if they make one long climb or descent, where a miss falls a long way. Each frame is traced, down to the level's lowest solid, prize or hazard, so long flights are slow: with gravity 1, one solid a billion units down makes 1,000 platforms take 40 seconds, and a jump strength of ten million makes two take 10. A wide hazard ends the falls that reach it: with lava just under those 1,000 platforms, they take a tenth of a second. `check` prints each prize's whole route, which comes to 400 MB for a row of 3,000 platforms with a coin on each.
+A level of 10,000 platforms, with 27 jump styles, takes about 5 seconds on four cores if they're scattered, and up to about 20 if they make one long climb or descent, where a miss falls a long way. Each frame is traced, down to the level's lowest solid, prize or hazard, so long flights are slow: with gravity 1, one solid a billion units down makes 1,000 platforms take 40 seconds, and a jump strength of ten million makes two take 10. A wide hazard ends the falls that reach it: with lava just under those 1,000 platforms, they take a tenth of a second. `check` prints each prize's whole route, which comes to 400 MB for a row of 3,000 platforms with a coin on each. With `--brief` that's 66 KB, though the search is the same, and takes as long.
 
 ## What's proved and what's tested
 **Proved,** for every level, against the unit-by-unit rules in src/rules.stet:

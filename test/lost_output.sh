@@ -27,3 +27,4 @@ expect_loss replay level.json --x 0 --y 0 --run 1 --jump 2
 expect_loss route level.json 1
 expect_loss route level.json 2
 expect_loss check level.json
+expect_loss check level.json --brief

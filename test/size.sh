@@ -40,6 +40,22 @@ expect_text 'lands on ledge 2000'
 run list level.json
 expect_text 'From ledge 2000,'
 
+# The full report has each coin's whole route, which comes to hundreds of megabytes.
+echo 'A climb of 3,000 platforms with a coin on each, in brief'
+awk -v top="$hero, $styles" 'BEGIN {
+  box = "\"x\": %d, \"y\": %d, \"width\": %d, \"height\": 16}"
+  printf "{%s, \"solids\": [", top
+  for (n = 0; n < 3000; n++) printf "%s{" box, n ? "," : "", n * 80, n * 30 - 16, 40
+  printf "], \"prizes\": ["
+  for (n = 0; n < 3000; n++) printf "%s{\"name\": \"coin %d\", " box, n ? "," : "", n, n * 80, n * 30, 8
+  print "]}"
+}' > level.json
+run check level.json --brief
+expect_text 'The hero can reach 3,000 of 3,000 prizes.'
+expect_text '  coin 0     no timing'
+lines=$(grep -c '' out)
+[ "$lines" = 3001 ] || { echo "expected 3,001 lines, but got $lines"; exit 1; }
+
 echo 'A descent of 1,000 platforms, each with no way back'
 row_of_solids 1000 40 80 -100
 run check level.json
