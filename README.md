@@ -62,25 +62,28 @@ It touches a prize by overlapping it anywhere along the way, up to and including
 A level of 10,000 platforms, with 27 jump styles, takes about 5 seconds on four cores if they're scattered, and up to about 20 if they make one long climb or descent, where a miss falls a long way. Each frame is traced, down to the level's lowest solid, prize or hazard, so long flights are slow: with gravity 1, one solid a billion units down makes 1,000 platforms take 40 seconds, and a jump strength of ten million makes two take 10. A wide hazard ends the falls that reach it: with lava just under those 1,000 platforms, they take a tenth of a second. `check` prints each prize's whole route, which comes to 400 MB for a row of 3,000 platforms with a coin on each. With `--brief` that's 66 KB, though the search is the same, and takes as long.
 
 ## What's proved and what's tested
-**Proved,** for every level, against the unit-by-unit rules in src/rules.stet:
-- In no frame does the hero pass through an ordinary solid, or down through the top of a one-way solid, at any speed. A frame ends at the first position that overlaps a hazard.
+All of this is about the physics above, which src/rules.stet states one unit at a time. A player can walk along a ledge, and jump or run off it in one of the level's styles, with no steering in the air. Each prize is judged by itself, so nothing says that one play can collect them all.
+
+**Proved,** for every level:
+- The hero never passes through an ordinary solid, or down through the top of a one-way solid, at any speed. It stops at the first position that overlaps a hazard.
 - No ledge, and no jump that's said to land, has the hero overlap a hazard. So no walk does, and no route to a ledge or a prize.
-- A replay gives each frame once and in order, with the position that the rules give and just the prizes that are first touched in it. It ends when the rules say, and says truly whether the hero landed, died or fell out, and which hazard it died on.
-- Every place where the hero can stand is on exactly one ledge. The hero can stand all along a ledge, and not just past either end. The styles that are tried are just those that the level allows.
-- Every position of a takeoff interval achieves its landing or its prize, and the ledge's positions just beside it don't. No takeoff that works is left out, in any style, unless it lands on its own ledge or is for a prize that can be walked to. Each jump's number of positions is right, and so is whether it needs timing.
+- A replay gives each frame once and in order, with the right position and just the prizes that are first touched in it. It ends in the right frame, and says truly whether the hero landed, died or fell out, and which hazard it died on.
+- Every place where the hero can stand is on exactly one ledge. The hero can stand all along a ledge, and not just past either end.
+- The jump styles that are tried are just those that the level allows.
 
-**Proved, given a check on every run.** The route search isn't proved itself. Its answer is checked, and the rest follows from that check, for the chains of moves in src/chain.stet. Those are proved to cover every step and every flight that a player can make from the start.
-- A ledge or a prize is called reachable if, and only if, some chain leads to it. If a prize isn't, the same goes for touching it in a flight that dies.
-- Each route can be played from the start to its goal, its hardest jump is as stated, and no chain has a more forgiving one.
+**Proved, given two checks as the program runs.** It checks that each landing is on exactly one ledge, and it checks the answer of the route search, which isn't proved itself. If either check fails, it stops with an error.
+- A jump works from every position of its takeoff interval, and not from the ledge's positions just beside it. Its number of positions is right, and so is whether it needs timing.
+- No takeoff that works is left out, unless it lands on its own ledge or is for a prize that can be walked to from there.
+- A ledge or a prize is called reachable if, and only if, a player can get to it from the start and survive. Any other prize is `only by dying` if a player can touch it, and `never touched` if not.
+- Each route can be played from the start to its goal, its hardest jump is as stated, and no other route has a more forgiving one.
 - The short report's list has each prize once, with the worst first and ties in the level's order.
-- The places with no way back have just the ledges that can be reached from the start and can't return to it. Each has just the ledges that can be reached from each other, and just the prizes that are lost there.
+- The places with no way back have just the ledges that a player can get to and can't return to the start from. Each place has just the ledges that can be reached from each other, and just the prizes that are lost there.
 
-It's also checked on every run that each landing is on exactly one ledge. If a check fails, the program stops with an error.
-
-**The proofs stop** at the values that are handed over to be printed, and begin with the level as it was read. They don't say that a run finishes, or that the checks pass.
+**The proofs don't cover** reading the level and the command line, or turning the answers into text and an exit code. Nor do they say that a run finishes, or that the two checks pass.
 
 **Only tested,** against a separate model that plays every takeoff of small random levels one unit at a time:
-- What the four commands print, and their exit codes. That includes naming the jump styles wherever something can't be reached, that a printed row replays as printed, and that the short report and the full one agree on each prize and on the exit code.
-- Which of two equally forgiving routes is shown, and that each part of a route is the best route to where it ends.
+- What the four commands print, and their exit codes. That includes the counts, which answer goes on which line, and naming the jump styles wherever something can't be reached.
+- That a printed row replays as printed, and that the short report and the full one agree on each prize and on the exit code.
+- Which of two equally forgiving routes is shown, and that each part of a route, from the start, is the best route to where it ends.
 
 Reading a level, the names of ledges, the order of `list`'s rows and the messages for bad input, with the hazard that they name, are tested by examples. test/size.sh runs large levels and the largest numbers, and test/lost_output.sh a full disk.
