@@ -576,3 +576,57 @@ test "the help mentions --brief" with scenarios {
     expect run_command(each("--help", "check --help")).stdout.contains("--brief")
   })
 }
+
+// A hero who is 12 wide and 20 high, with 27 jump styles.
+fn with_game_hero(level: Level, scene: fn()) {
+  hero = Hero { width: 12, height: 20 }
+  with_level(Level { ..level, hero, run_speeds: [0, 2, 3, 4], jump_strengths: [6, 9, 12] }, scene)
+}
+
+fn coin(number: Int, x: Int, y: Int) -> Prize {
+  Prize { ..prize("coin {number}", x, y), width: 8, height: 8 }
+}
+
+test "one drop collects a column of coins" with scenarios {
+  solids = [solid(0, -16, 64, 16), solid(112, -256, 16, 392), solid(0, -272, 128, 16)]
+  coins = List.filled_by(12, number => coin(number, 102, -32 - 16 * number))
+  rows = coins.map(each_coin => "\n  {each_coin.name.pad_end(7)}  no timing").join("")
+  with_game_hero(level_of(solids, coins), () => {
+    expect run_command("check level.json --brief")
+      == printed("The hero can reach 12 of 12 prizes.{rows}")
+  })
+}
+
+// A floor, and platforms that go up from it, to the left and the right in turn.
+fn zigzag(count: Size) -> List<Solid> {
+  [solid(-16, -16, 352, 16)]
+    + List.filled_by(count, at => solid(100 + at % 2 * 80, 32 + at * 48, 40, 16))
+}
+
+test "each coin down a tower's walls has its own hardest jump" with scenarios {
+  solids = zigzag(3) + [solid(-16, 0, 16, 304), solid(320, 0, 16, 304)]
+  coins = List.filled_by(18, number => coin(number, 4 + number % 2 * 304, 4 + number / 2 * 16))
+  with_game_hero(level_of(solids, coins), () => {
+    expect run_command("check level.json --brief") == printed("""
+      The hero can reach 18 of 18 prizes.
+        coin 17  19 positions
+        coin 15  23 positions
+        coin 12  24 positions
+        coin 13  24 positions
+        coin 14  24 positions
+        coin 16  24 positions
+        coin 10  84 positions
+        coin 11  84 positions
+        coin 8   96 positions
+        coin 9   96 positions
+        coin 2   97 positions
+        coin 4   97 positions
+        coin 6   97 positions
+        coin 7   104 positions
+        coin 5   108 positions
+        coin 3   112 positions
+        coin 0   no timing
+        coin 1   no timing
+      """)
+  })
+}
