@@ -1,7 +1,6 @@
 // Large levels of the kinds that could be slow. A test fails if it takes too many steps.
 import random
 import ./course { Course }
-import ./level { Level, Prize }
 import ./routes { no_risk }
 import ./samples { hazard, level_of, prize, solid }
 import ./survey { Survey }

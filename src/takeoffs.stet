@@ -142,38 +142,60 @@ fn goals_of(bundle: Bundle, ledges: Index) -> List<Goal> {
 fn join(stretches: [Stretch]) -> List<Takeoffs> {
   proved require is_row(stretches)
   claim every interval in result { is_exact(stretches, interval) }
-  claim every stretch in stretches {
-    every goal in stretch.goals { is_covered(result, stretch, goal) }
-  }
+  claim every x: Int, goal: Goal { is_covered(result, x, goal) == works(stretches, x, goal) }
 
-  var intervals = List<Takeoffs>()
+  proof is_in_order(stretches)
+  var intervals = List<Takeoffs>(), latest = Map<Goal, Size>()
   for at, stretch in stretches {
-    invariant every done in stretches[..at] {
-      every goal in done.goals { is_covered(intervals, done, goal) }
+    invariant are_apart(intervals) and is_latest(intervals, latest)
+    invariant every interval in intervals {
+      at > 0
+        and stretches[0].first <= interval.first <= stretches[at - 1].first
+        and interval.last <= stretches[at - 1].last
     }
 
-    prove every goal in stretch.goals {
-      if at > 0 and stretches[at - 1].goals.has(goal) { is_covered(intervals, stretch, goal) }
-    } by {
-      goes_on(stretches, intervals, at, goal)
+    invariant every x: Int, goal: Goal {
+      is_covered(intervals, x, goal) == works(stretches[..at], x, goal)
     }
 
-    begun = stretch.goals.filter(goal => at == 0 or not stretches[at - 1].goals.has(goal))
-    intervals.append(begun.map(goal => interval_from(stretches, at, goal)))
+    for done, goal in stretch.goals {
+      invariant are_apart(intervals) and is_latest(intervals, latest)
+      invariant every interval in intervals {
+        stretches[0].first <= interval.first <= stretch.first and interval.last <= stretch.last
+      }
+
+      invariant every x: Int, other: Goal {
+        is_covered(intervals, x, other)
+          == (works(stretches[..at], x, other)
+            or stretch.first <= x <= stretch.last and stretch.goals[..done].has(other))
+      }
+
+      add(edit intervals, edit latest, Takeoffs { first: stretch.first, last: stretch.last, goal })
+    }
   }
 
   intervals
 }
 
-fn interval_from(stretches: [Stretch], start: Size, goal: Goal) -> Takeoffs {
-  proved require is_row(stretches) and start < stretches.size and stretches[start].goals.has(goal)
-  proved require start == 0 or not stretches[start - 1].goals.has(goal)
-  claim is_exact(stretches, result) and result.goal == goal
-  claim result.first == stretches[start].first and result.last >= stretches[start].last
+// Extends a goal's latest interval, or begins another if there's a gap. A fall may pass thousands
+// of prizes, so `latest` has the id of that interval for each goal, to save a search.
+fn add(edit intervals: List<Takeoffs>, edit latest: Map<Goal, Size>, next: Takeoffs) {
+  proved require are_apart(intervals) and is_latest(intervals, latest) and next.first <= next.last
+  proved require every interval in intervals {
+    interval.first <= next.first and interval.last <= next.last
+  }
 
-  proof is_in_order(stretches)
-  var end = start
-  while end + 1 < stretches.size and stretches[end + 1].goals.has(goal) { end += 1 }
+  claim are_apart(intervals) and is_latest(intervals, latest)
+  claim every interval in intervals { interval.first <= next.first and interval.last <= next.last }
+  claim every x: Int, goal: Goal {
+    is_covered(intervals, x, goal)
+      == (is_covered(old intervals, x, goal) or goal == next.goal and next.first <= x <= next.last)
+  }
 
-  Takeoffs { first: stretches[start].first, last: stretches[end].last, goal }
+  if latest.get(next.goal) is some(id) and next.first <= intervals[id].last + 1 {
+    intervals[id].last = next.last
+  } else {
+    latest[next.goal] = intervals.size
+    intervals.push(next)
+  }
 }

@@ -62,10 +62,26 @@ spec fn is_exact(stretches: [Stretch], interval: Takeoffs) -> Bool {
     and not works(stretches, interval.last + 1, interval.goal)
 }
 
-spec fn is_covered(intervals: [Takeoffs], stretch: Stretch, goal: Goal) -> Bool {
+spec fn is_covered(intervals: [Takeoffs], x: Int, goal: Goal) -> Bool {
   any interval in intervals {
-    interval.goal == goal and interval.first <= stretch.first and stretch.last <= interval.last
+    interval.goal == goal and interval.first <= x <= interval.last
   }
+}
+
+// Whether each goal's intervals go from left to right, with gaps between them.
+spec fn are_apart(intervals: [Takeoffs]) -> Bool {
+  every late in 0..intervals.size {
+    intervals[late].first <= intervals[late].last and every early in 0..late {
+      intervals[early].goal != intervals[late].goal
+        or intervals[early].last + 1 < intervals[late].first
+    }
+  }
+}
+
+// Whether a map has the id of each goal's last interval.
+spec fn is_latest(intervals: [Takeoffs], latest: Map<Goal, Size>) -> Bool {
+  (every goal, id in latest { id < intervals.size and intervals[id].goal == goal })
+    and every id, interval in intervals { latest.get(interval.goal) is some(last) and id <= last }
 }
 
 proof fn is_in_order(stretches: [Stretch]) {
@@ -81,13 +97,4 @@ proof fn is_in_a_stretch(stretches: [Stretch], x: Int) {
 
   last = stretches.size - 1
   if x < stretches[last].first { is_in_a_stretch(stretches[..last], x) }
-}
-
-// An exact interval can't stop before a stretch that has its goal.
-proof fn goes_on(stretches: [Stretch], intervals: [Takeoffs], at: Int, goal: Goal) {
-  require is_row(stretches) and 0 <= at < stretches.size and stretches[at].goals.has(goal)
-  require every interval in intervals { is_exact(stretches, interval) }
-  claim if at > 0 and is_covered(intervals, stretches[at - 1], goal) {
-    is_covered(intervals, stretches[at], goal)
-  }
 }
