@@ -630,3 +630,12 @@ test "each coin down a tower's walls has its own hardest jump" with scenarios {
       """)
   })
 }
+
+test "a tower's walls may be made of tiles" with scenarios {
+  tiles = List.filled_by(56, at => solid(-16 + at % 2 * 336, at / 2 * 16, 16, 16))
+  door = Prize { ..prize("door", 100, 288), width: 120, height: 16 }
+  with_game_hero(level_of(zigzag(6) + tiles, [door]), () => {
+    expect run_command("check level.json --brief")
+      == printed("The hero can reach 1 of 1 prize.\n  door  24 positions")
+  })
+}

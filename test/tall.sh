@@ -65,3 +65,21 @@ write_level '
   for (n = 0; n < 6000; n++) prize("coin " n, 4 + n % 2 * 304, 4 + int(n / 2) * 16, 8, 8)'
 run_within $(( 4 * climb )) check level.json --brief
 expect_text 'The hero can reach 6,000 of 6,000 prizes.'
+
+echo 'The climb, between two walls'
+write_level "zigzag(10000); $door; solid(-16, 0, 16, 480160); solid(320, 0, 16, 480160)"
+run_within $(( 4 * climb )) check level.json --brief
+expect_text '  door  24 positions'
+
+tiles='for (n = 0; n < 30010; n++) { solid(west, n * 16, 16, 16); solid(east, n * 16, 16, 16) }'
+
+echo 'The climb, between walls of tiles'
+write_level "zigzag(10000); $door; west = -16; east = 320; $tiles"
+run_within $(( 4 * climb )) check level.json --brief
+expect_text '  door  24 positions'
+
+# A miss flies for hundreds of frames before it meets one of these.
+echo 'A route up the climb, between walls of tiles that are four times as far apart'
+write_level "zigzag(10000); west = -496; east = 800; solid(west, -16, 1312, 16); $tiles"
+run_within $(( 4 * climb )) route level.json 10002
+expect_text 'Route to ledge 10002, whose hardest jump works from 24 positions:'
