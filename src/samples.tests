@@ -75,6 +75,36 @@ pub fn random_level(seed: u64) -> Level {
   }
 }
 
+// A floor at the top of a shaft that's deep enough for lanes. Its walls are stacks of tiles, with
+// a few gaps and steps, and it has solids, hazards and prizes on and near them.
+pub fn random_shaft(seed: u64) -> Level {
+  var rng = random.new(seed)
+  var level = level_of([solid(-2, -1, 6, 1)])
+  level.hero = Hero { width: 1 + rng.below(3), height: 1 + rng.below(3) }
+  level.gravity = 1 + rng.below(2)
+  for side in [-10, 10] {
+    var x = side, top = 20
+    while top > -700 {
+      height = 1 + rng.below(100)
+      level.solids.push(solid(x, top - height, 1, height))
+      top -= height + if rng.below(8) == 0 { rng.below(5) } else { 0 }
+      if rng.below(12) == 0 { x += rng.below(3) - 1 }
+    }
+  }
+
+  for number in 0..rng.below(24) {
+    (x, y) = (rng.below(2) * 16 + rng.below(5) - 11, -10 - rng.below(700))
+    match rng.below(8) {
+      0 => level.solids.push(solid(x, y, 2, 2))
+      1 => level.solids.push(one_way(x, y, 2, 2))
+      2 => level.hazards.push(hazard("h{number}", x, y, 2, 2))
+      else => level.prizes.push(Prize { ..prize("p{number}", x, y), width: 2 })
+    }
+  }
+
+  level
+}
+
 fn covers_start(hero: Hero, x: Int, y: Int, width: Int, height: Int) -> Bool {
   x < hero.width and 0 < x + width and y < hero.height and 0 < y + height
 }

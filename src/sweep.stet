@@ -5,6 +5,9 @@
 // its slack: how much further right the takeoff could be with no such edge in between. A wall that
 // stops the flight stops all its copies at the same position, and from then on they're one flight.
 // A hazard that kills it kills them all in the same frame.
+//
+// Takeoffs that meet a wall in different frames are in different bundles, so a tall wall has many
+// flights slide down it. Those frames are played in a lane, where they cost next to nothing.
 part sweep_proof
 
 import ./area { Area }
@@ -64,34 +67,44 @@ pub fn sweep(world: World, style: Style, ledge: Area) -> List<Bundle> {
   bundles
 }
 
+// The flights from first..=last, at height y, after some frames in which they've been copies.
+data Trace {
+  first: Int,
+  last: Int,
+  y: Int,
+  frames: Int,
+  body: Body,  // This is the first flight's, and everyone's if they have merged.
+  has_merged: Bool,
+  prizes: Set<Size>,
+}
+
 fn trace_bundle(world: World, style: Style, x: Int, y: Int, max_slack: Int) -> Bundle {
   proved require max_slack >= 0 and not rules.is_inside(world.walls.areas, x, y)
   claim result.first == x and x <= result.last <= x + max_slack
   claim every takeoff in x..=result.last { result.describes(world, style, takeoff, y) }
 
-  var body = Body { x, y, rise: style.strength }, frames = 0, prizes = Set<Size>()
-  var slack = max_slack, has_merged = false
+  var trace = Trace {
+    first: x,
+    last: x + max_slack,
+    y,
+    frames: 0,
+    body: Body { x, y, rise: style.strength },
+    has_merged: false,
+    prizes: Set(),
+  }
+
   loop {
-    invariant frames >= 0 and 0 <= slack <= max_slack
-    invariant every id in prizes { id < world.prizes.areas.size }
-    invariant every takeoff in x..=x + slack {
-      rules.is_airborne(world, style, takeoff, y, frames)
-        and rules.state_after(world, style, takeoff, y, frames)
-          == shifted(body.state(), if has_merged { 0 } else { takeoff - x })
-    }
+    invariant trace.first == x and trace.last <= x + max_slack and trace.y == y
+    invariant trace.is_true(world, style)
 
-    invariant every takeoff in x..=x + slack {
-      every id, prize in world.prizes.areas {
-        prizes.has(id) == rules.touches(world, style, takeoff, y, frames, prize)
-      }
-    }
-
-    if not has_merged {
-      slack = narrow(world.walls, body, style.run, slack)
+    body = trace.body
+    if not trace.has_merged {
+      var slack = narrow(world.walls, body, style.run, trace.last - x)
       slack = narrow(world.one_way_tops, body, style.run, slack)
       slack = narrow(world.prizes, body, style.run, slack)
       slack = narrow(world.hazards, body, style.run, slack)
-      prove every takeoff in x..=x + slack {
+      trace.last = x + slack
+      prove every takeoff in x..=trace.last {
         moves_alike(world, style.run, body.state(), takeoff - x)
       } by {
         copies_move_alike(world, style.run, body.state(), slack, takeoff - x)
@@ -99,21 +112,63 @@ fn trace_bundle(world: World, style: Style, x: Int, y: Int, max_slack: Int) -> B
     }
 
     next = physics.advance(world, body, style.run)
-    frames += 1
-    has_merged = has_merged or next.x != body.x + style.run
-    prizes.extend(physics.prizes_touched(world, body, next))
+    is_stopped = next.x != body.x + style.run
+    trace.frames += 1
+    trace.body = next
+    trace.has_merged = trace.has_merged or is_stopped
+    trace.prizes.extend(physics.prizes_touched(world, body, next))
     if physics.fate_of(world, next) is some(fate) {
-      right = if has_merged { next.x } else { next.x + slack }
+      right = if trace.has_merged { next.x } else { next.x + (trace.last - x) }
       landing = if fate is :landed {
         some(Area.between(next.x, next.y, right, next.y))
       } else {
         none
       }
 
-      return Bundle { first: x, last: x + slack, frames, landing, prizes }
+      return Bundle {
+        first: x,
+        last: trace.last,
+        frames: trace.frames,
+        landing,
+        prizes: trace.prizes,
+      }
     }
 
-    body = next
+    if is_stopped and next.rise < 0 { trace.fall_down_lane(world, style) }
+  }
+}
+
+// If the hero is in a lane, and running at its wall, plays the frames that end above its bottom.
+fn Trace.fall_down_lane(edit self, world: World, style: Style) {
+  proved require @is_true(world, style) and @has_merged and @body.rise < 0 and style.run != 0
+  claim @is_true(world, style) and (@first, @last, @y) == (old @first, old @last, old @y)
+
+  start = @body
+  lanes = if style.run < 0 { world.left_lanes } else { world.right_lanes }
+  lane = lanes.areas[lanes.overlapping(Area.at(start.x, start.y)).first() else return]
+  while @body.y + @body.rise > lane.bottom {
+    invariant (@first, @last, @y) == (old @first, old @last, old @y) and @has_merged
+    invariant identical(@prizes, old @prizes) and @frames >= 0
+    invariant @body.x == start.x and lane.bottom <= @body.y <= start.y and @body.rise < 0
+    invariant every takeoff in @first..=@last {
+      rules.is_airborne(world, style, takeoff, @y, @frames)
+        and rules.state_after(world, style, takeoff, @y, @frames) == @body.state()
+    }
+
+    invariant every takeoff in @first..=@last {
+      every id, prize in world.prizes.areas {
+        rules.touches(world, style, takeoff, @y, @frames, prize)
+          == (@prizes.has(id) or @body.y < start.y and is_passed(prize, start.x, start.y, @body.y))
+      }
+    }
+
+    proof falls_freely(world, lane, style.run, @body.state())
+    @body = Body { x: start.x, y: @body.y + @body.rise, rise: @body.rise - world.gravity }
+    @frames += 1
+  }
+
+  if @body.y < start.y {
+    @prizes.extend(world.prizes.overlapping(Area.between(start.x, start.y, start.x, @body.y)))
   }
 }
 

@@ -3,6 +3,25 @@ part of sweep
 
 spec fn shifted(state: State, by_x: Int) -> State { State { ..state, x: state.x + by_x } }
 
+// Whether the flights are all still going, and a trace says truly where they are and what they've
+// touched.
+spec fn Trace.is_true(self, world: World, style: Style) -> Bool {
+  @frames >= 0
+    and @first <= @last
+    and not rules.is_inside(world.walls.areas, @body.x, @body.y)
+    and (every id in @prizes { id < world.prizes.areas.size })
+    and (every takeoff in @first..=@last {
+      rules.is_airborne(world, style, takeoff, @y, @frames)
+        and rules.state_after(world, style, takeoff, @y, @frames)
+          == shifted(@body.state(), if @has_merged { 0 } else { takeoff - @first })
+    })
+    and every takeoff in @first..=@last {
+      every id, prize in world.prizes.areas {
+        @prizes.has(id) == rules.touches(world, style, takeoff, @y, @frames, prize)
+      }
+    }
+}
+
 spec fn has_edge(area: Area, from: Int, to: Int) -> Bool {
   from < area.left <= to or from <= area.right < to
 }
@@ -86,4 +105,25 @@ proof fn climbs_alike(world: World, x: Int, y: Int, rise: Int, offset: Int) {
 
   if rise > 0 { climbs_alike(world, x, y + 1, rise - 1, offset) }
   if rise < 0 { climbs_alike(world, x, y - 1, rise + 1, offset) }
+}
+
+// Whether a fall straight down from one y to another overlaps a prize.
+spec fn is_passed(prize: Area, x: Int, from: Int, to: Int) -> Bool {
+  prize.left <= x <= prize.right and to <= prize.top and prize.bottom <= from
+}
+
+// In a lane, the wall holds the hero's x, and nothing else happens to it.
+proof fn falls_freely(world: World, lane: Area, run: Int, state: State) {
+  require run != 0 and world.is_lane(lane, if run < 0 { :left } else { :right })
+  require lane.has(state.x, state.y) and state.rise < 0 and state.y + state.rise > lane.bottom
+
+  spec next = State { x: state.x, y: state.y + state.rise, rise: state.rise - world.gravity }
+  claim rules.next_state(world, run, state) == next and rules.flies_on(world, next)
+  claim not rules.is_inside(world.walls.areas, next.x, next.y)
+
+  prove every y in lane.bottom..=lane.top {
+    rules.is_clear(world, state.x, y) and not rules.is_on_one_way(world, state.x, y)
+  }
+
+  prove rules.is_inside(world.walls.areas, state.x + if run < 0 { -1 } else { 1 }, state.y)
 }

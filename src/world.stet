@@ -2,6 +2,7 @@
 // positions at which the hero would overlap it, so that the hero can be treated as a point.
 import ./area { Area }
 import ./index { Index }
+import ./lanes { Side, is_along, is_open }
 import ./level { Hero, Level, Positive, Solid }
 
 // Walls are the ordinary solids, floors and ceilings included. Of a one-way solid, all that matters
@@ -11,6 +12,8 @@ pub type World {
   pub readonly one_way_tops: Index,
   pub readonly prizes: Index,
   pub readonly hazards: Index,
+  pub readonly left_lanes: Index,  // These have their walls on the left.
+  pub readonly right_lanes: Index,
   pub readonly gravity: Positive,
   pub readonly lowest: Int,  // A hero who is below this has fallen out of the level.
 }
@@ -18,6 +21,15 @@ pub type World {
   claim every row in @one_way_tops.areas { row.bottom == row.top }
   claim every prize in @prizes.areas { @lowest <= prize.bottom }
   claim every hazard in @hazards.areas { @lowest <= hazard.bottom }
+  claim every lane in @left_lanes.areas { @is_lane(lane, :left) }
+  claim every lane in @right_lanes.areas { @is_lane(lane, :right) }
+
+pub spec fn World.is_lane(self, area: Area, side: Side) -> Bool {
+  is_along(area, side, @walls.areas)
+    and is_open(area, @walls.areas)
+    and is_open(area, @one_way_tops.areas)
+    and is_open(area, @hazards.areas)
+}
 
 // Whether this is the world of that level.
 pub spec fn World.is_of(self, level: Level) -> Bool {
@@ -81,18 +93,23 @@ pub fn World.new(level: Level) -> World {
   claim result.is_of(level)
 
   hero = level.hero
-  walls = level.solids
-    .filter(solid => not solid.one_way)
-    .map(solid => grown(hero, solid.x, solid.y, solid.width, solid.height))
-  one_way_tops = level.solids.filter(solid => solid.one_way).map(solid => top_of(hero, solid))
-  prizes = level.prizes.map(prize => grown(hero, prize.x, prize.y, prize.width, prize.height))
+  ordinary = level.solids.filter(solid => not solid.one_way)
+  one_way = level.solids.filter(solid => solid.one_way)
+  walls = Index(ordinary.map(solid => grown(hero, solid.x, solid.y, solid.width, solid.height)))
+  one_way_tops = Index(one_way.map(solid => top_of(hero, solid)))
+  prizes =
+    Index(level.prizes.map(prize => grown(hero, prize.x, prize.y, prize.width, prize.height)))
   hazards =
-    level.hazards.map(hazard => grown(hero, hazard.x, hazard.y, hazard.width, hazard.height))
+    Index(level.hazards.map(hazard => grown(hero, hazard.x, hazard.y, hazard.width, hazard.height)))
+  left_lanes = lanes.find_all(:left, walls, one_way_tops, hazards, level.gravity)
+  right_lanes = lanes.find_all(:right, walls, one_way_tops, hazards, level.gravity)
   World {
-    walls: Index(walls),
-    one_way_tops: Index(one_way_tops),
-    prizes: Index(prizes),
-    hazards: Index(hazards),
+    walls,
+    one_way_tops,
+    prizes,
+    hazards,
+    left_lanes,
+    right_lanes,
     gravity: level.gravity,
     lowest: lowest_of(level),
   }
