@@ -59,7 +59,9 @@ fn columns_along(side: Side, walls: [Area]) -> List<Area> {
     Area { ..wall, left: x, right: x }
   })
 
-  columns.sort_by(column => (column.left, column.bottom))
+  // The sorts are stable, so this is by x and then upward.
+  columns.sort_by_int(column => column.bottom)
+  columns.sort_by_int(column => column.left)
   var joined = List<Area>()
   for column in columns {
     if edit joined.last() is some(last) and column.overlaps(Area { ..last, top: last.top + 1 }) {

@@ -6,8 +6,9 @@
 // stops the flight stops all its copies at the same position, and from then on they're one flight.
 // A hazard that kills it kills them all in the same frame.
 //
-// Takeoffs that meet a wall in different frames are in different bundles, so a tall wall has many
-// flights slide down it. Those frames are played in a lane, where they cost next to nothing.
+// Takeoffs that meet a wall in different frames are in different bundles, so a wall makes many.
+// They share the frames before it, since each goes on from where it parted from the last. Their
+// frames down it are played in a lane, where they cost next to nothing.
 part sweep_proof
 
 import ./area { Area }
@@ -54,12 +55,30 @@ pub fn sweep(world: World, style: Style, ledge: Area) -> List<Bundle> {
       and every x in bundle.first..=bundle.last { bundle.describes(world, style, x, ledge.top) }
   }
 
+  body = Body { x: ledge.left, y: ledge.top, rise: style.strength }
+  takeoff = Trace {
+    first: ledge.left,
+    last: ledge.right,
+    y: ledge.top,
+    frames: 0,
+    body,
+    has_merged: false,
+    prizes: Set(),
+  }
+
   // A bundle looks at every wall within its slack, so it starts with little more slack than recent
   // ones had. With all the rest of the ledge, a floor made of tiles would take quadratic time.
   var bundles = List<Bundle>(), x = ledge.left, lookahead = ledge.right - ledge.left
+  var forks = List<Trace>()
   while x <= ledge.right {
-    bundle = trace_bundle(world, style, x, ledge.top, min(lookahead, ledge.right - x))
-    lookahead = max(4 * (bundle.last - x + 1), lookahead / 2)
+    invariant every fork in forks { fork.is_fork(world, style, x, ledge.right, ledge.top) }
+
+    while forks.last() is some(fork) and fork.last < x { _ = forks.pop() }
+    latest = forks.last() else takeoff
+    trace = latest.part_from(x, lookahead)
+    proof holds_for_a_part(world, style, latest, trace)
+    bundle = trace_bundle(world, style, trace, edit forks)
+    lookahead = max(16 * (bundle.last - x + 1), lookahead / 2)
     x = bundle.last + 1
     bundles.push(bundle)
   }
@@ -78,31 +97,39 @@ data Trace {
   prizes: Set<Size>,
 }
 
-fn trace_bundle(world: World, style: Style, x: Int, y: Int, max_slack: Int) -> Bundle {
-  proved require max_slack >= 0 and not rules.is_inside(world.walls.areas, x, y)
-  claim result.first == x and x <= result.last <= x + max_slack
-  claim every takeoff in x..=result.last { result.describes(world, style, takeoff, y) }
+// The same trace, for just the takeoff at x and at most `slack` more.
+fn Trace.part_from(self, x: Int, slack: Int) -> Trace {
+  body = Body { ..@body, x: @body.x + (x - @first) }
+  Trace { ..self, first: x, last: min(@last, x + slack), body }
+}
 
-  var trace = Trace {
-    first: x,
-    last: x + max_slack,
-    y,
-    frames: 0,
-    body: Body { x, y, rise: style.strength },
-    has_merged: false,
-    prizes: Set(),
+// Traces the first flight to its end. Before a frame that parts it from some of the others, the
+// trace is added to `forks`, for those to go on from.
+fn trace_bundle(world: World, style: Style, take start: Trace, edit forks: List<Trace>) -> Bundle {
+  proved require start.is_true(world, style)
+  claim result.first == (old start).first and result.first <= result.last <= (old start).last
+  claim every takeoff in result.first..=result.last {
+    result.describes(world, style, takeoff, (old start).y)
   }
 
+  claim every fork in forks {
+    (old forks).has(fork)
+      or fork.is_fork(world, style, result.first, (old start).last, (old start).y)
+  }
+
+  var trace = start
+  x = trace.first
   loop {
-    invariant trace.first == x and trace.last <= x + max_slack and trace.y == y
+    invariant trace.first == x and trace.last <= (old start).last and trace.y == (old start).y
     invariant trace.is_true(world, style)
 
     body = trace.body
-    if not trace.has_merged {
+    if not trace.has_merged and trace.last > x {
       var slack = narrow(world.walls, body, style.run, trace.last - x)
       slack = narrow(world.one_way_tops, body, style.run, slack)
       slack = narrow(world.prizes, body, style.run, slack)
       slack = narrow(world.hazards, body, style.run, slack)
+      if x + slack < trace.last { forks.push(trace) }
       trace.last = x + slack
       prove every takeoff in x..=trace.last {
         moves_alike(world, style.run, body.state(), takeoff - x)

@@ -22,6 +22,32 @@ spec fn Trace.is_true(self, world: World, style: Style) -> Bool {
     }
 }
 
+// Whether the takeoffs from x on, at height y, may go on from a trace, as far as it has them.
+spec fn Trace.is_fork(self, world: World, style: Style, x: Int, last: Int, y: Int) -> Bool {
+  @is_true(world, style) and not @has_merged and @first <= x and @last <= last and @y == y
+}
+
+proof fn holds_for_a_part(world: World, style: Style, whole: Trace, part: Trace) {
+  require whole.is_true(world, style) and not whole.has_merged and not part.has_merged
+  require whole.first <= part.first <= part.last <= whole.last
+  require part.y == whole.y and part.frames == whole.frames and part.prizes == whole.prizes
+  require part.body.state() == shifted(whole.body.state(), part.first - whole.first)
+  require not rules.is_inside(world.walls.areas, part.first, part.y)
+  claim part.is_true(world, style)
+
+  stays_out_of_walls(world, style, part.first, part.y, part.frames)
+}
+
+proof fn stays_out_of_walls(world: World, style: Style, x: Int, y: Int, frames: Int) {
+  decreases frames
+  require not rules.is_inside(world.walls.areas, x, y)
+
+  spec end = rules.state_after(world, style, x, y, frames)
+  claim not rules.is_inside(world.walls.areas, end.x, end.y)
+
+  if frames > 0 { stays_out_of_walls(world, style, x, y, frames - 1) }
+}
+
 spec fn has_edge(area: Area, from: Int, to: Int) -> Bool {
   from < area.left <= to or from <= area.right < to
 }
