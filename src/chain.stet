@@ -2,7 +2,7 @@
 // reached are worded by these definitions, which know nothing of how the program searches.
 part chain_proof
 
-import ./course { Course, Jump, has_last_stride }
+import ./course { Course, Jump, cannot_miss }
 import ./routes { no_risk }
 import ./rules
 import ./style { Style, is_allowed }
@@ -134,7 +134,7 @@ pub proof fn covers_each_flight(course: Course, style: Style, x: Int, y: Int, fr
       first: x,
       last: x,
       goal,
-      needs_timing: not has_last_stride(ledge, style, x, x),
+      needs_timing: not cannot_miss(ledge, style, x, x),
     }))
   }
 

@@ -48,6 +48,11 @@ pub spec fn Course.works(self, from: Size, style: Style, x: Int, goal: Goal) -> 
     and takeoffs.achieves(@world, @ledges.areas, style, x, ledge.top, goal)
 }
 
+spec fn Course.always_works(self, from: Size, style: Style, goal: Goal) -> Bool {
+  @ledges.areas.get(from) is some(ledge)
+    and every x in ledge.left..=ledge.right { @works(from, style, x, goal) }
+}
+
 // Whether a jump is in one of the level's styles, works from all of its positions, and says truly
 // whether it needs timing. It may be any part of a longer interval, down to one position.
 pub spec fn Course.allows(self, jump: Jump) -> Bool {
@@ -55,12 +60,18 @@ pub spec fn Course.allows(self, jump: Jump) -> Bool {
     and jump.first <= jump.last
     and (every x in jump.first..=jump.last { @works(jump.from, jump.style, x, jump.goal) })
     and @ledges.areas.get(jump.from) is some(ledge)
-    and jump.needs_timing != has_last_stride(ledge, jump.style, jump.first, jump.last)
+    and jump.needs_timing != cannot_miss(ledge, jump.style, jump.first, jump.last)
+}
+
+// Whether a jump that works from first..=last leaves the player nothing to time.
+pub spec fn cannot_miss(ledge: Area, style: Style, first: Int, last: Int) -> Bool {
+  has_last_stride(ledge, style, first, last)
+    or style.run == 0 and every x in ledge.left..=ledge.right { first <= x <= last }
 }
 
 // Whether there's no jump to time, and first..=last has each position that's a stride from the
 // edge.
-pub spec fn has_last_stride(ledge: Area, style: Style, first: Int, last: Int) -> Bool {
+spec fn has_last_stride(ledge: Area, style: Style, first: Int, last: Int) -> Bool {
   style.strength == 0 and every x in ledge.left..=ledge.right {
     ledge.left <= x + style.run <= ledge.right or first <= x <= last
   }
@@ -138,6 +149,13 @@ pub fn Course.prizes_on(self, ledge: Size) -> List<Size> {
 pub fn Course.jumps_from(self, from: Size) -> List<Jump> {
   // Each works, is rated truly, and misses from one unit outside its interval.
   claim every jump in result { jump.from == from and @allows(jump) and @is_widest(jump) }
+
+  // A standing jump is only given a count if there's somewhere on the ledge that it misses from.
+  claim every jump in result {
+    if jump.style.run == 0 {
+      jump.needs_timing != @always_works(from, jump.style, jump.goal)
+    }
+  }
 
   // No jump is left out, unless walking does as well.
   claim every jump: Jump {

@@ -159,6 +159,7 @@ pub fn ways(level: Level) -> Set<Way> {
 // How many positions in a row work, counting from x to the right.
 pub fn margin_from(level: Level, x: Int, y: Int, run: Int, strength: Int, to: Spot) -> Int {
   if strength == 0 and run != 0 and always_drops_to(level, x, y, run, to) { return no_timing }
+  if run == 0 and always_jumps_to(level, x, y, strength, to) { return no_timing }
   var count = 0
   while can_stand(level, x + count, y) and spots_hit(level, x + count, y, run, strength).has(to) {
     count += 1
@@ -175,6 +176,17 @@ fn always_drops_to(level: Level, x: Int, y: Int, run: Int, to: Spot) -> Bool {
     var at = start
     while can_stand(level, at + run, y) and ledge_at(level, at + run, y) == ledge { at += run }
     if not spots_hit(level, at, y, run, 0).has(to) { return false }
+  }
+
+  true
+}
+
+// Whether a hero who jumps straight up gets there, wherever on the ledge it stands.
+fn always_jumps_to(level: Level, x: Int, y: Int, strength: Int, to: Spot) -> Bool {
+  ledge = ledge_at(level, x, y)
+  for at in -30..30 {
+    if not can_stand(level, at, y) or ledge_at(level, at, y) != ledge { continue }
+    if not spots_hit(level, at, y, 0, strength).has(to) { return false }
   }
 
   true

@@ -31,7 +31,7 @@ pub fn level_of(solids: [Solid], prizes: [Prize] = [], hazards: [Hazard] = []) -
 }
 
 // A small, crowded level that fits in x -30..30 and y -15..25, with a floor under its start.
-// About half have hazards, and half have one-way solids.
+// About half have hazards, and half have one-way solids. A third have a canopy.
 pub fn random_level(seed: u64) -> Level {
   var rng = random.new(seed)
   hero = Hero { width: 1 + rng.below(3), height: 1 + rng.below(3) }
@@ -66,12 +66,28 @@ pub fn random_level(seed: u64) -> Level {
     }
   }
 
-  Level {
+  var level = Level {
     ..level_of(solids, prizes, hazards),
     hero,
     gravity: 1 + rng.below(2),
     run_speeds: [rng.below(3), 1 + rng.below(5)],
     jump_strengths: [1 + rng.below(4), 1 + rng.below(6)],
+  }
+
+  if rng.below(3) == 0 { add_canopy(edit level, edit rng) }
+  level
+}
+
+// Allows standing jumps, and puts a plank, a prize and perhaps a hazard over the first floor. Each
+// covers all of it, or falls one unit short.
+fn add_canopy(edit level: Level, edit rng: random.Rng) {
+  Solid { x, width, .. } = level.solids[0]
+  y = level.hero.height
+  level.run_speeds.push(0)
+  level.solids.push(one_way(x, y - 1, width - rng.below(2), 1))
+  level.prizes.push(Prize { ..prize("banner", x, y + 1), width: width - rng.below(2) })
+  if rng.below(2) == 0 {
+    level.hazards.push(hazard("wire", x, y + 3, width - rng.below(2), 1))
   }
 }
 
