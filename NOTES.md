@@ -25,7 +25,8 @@
 - A one-way solid stops only a hero that's moving down onto its top, and can't be dropped through. A hero that ends a frame on its top has landed only if its upward speed, after that frame's gravity, is 0 or less.
 - Ledges are numbered from 1, by their left ends and then upward. A ledge takes the name of the first named solid whose top is under it and at its height, in the level's order.
 - Solids with a gap too narrow to fall through make one ledge, whether they're ordinary or one-way. A wall, a low ceiling or a hazard cuts a ledge in two, and a one-way solid never does. The top of a boundary wall is a ledge like any other, so it's usually listed as unreachable.
-- Walking, and a drop that needs no timing, rank as more forgiving than any jump.
+- Walking, and a drop or a standing jump with `no timing`, all tie, and rank as more forgiving than any jump that has a count.
+- A standing jump that touches a prize from all of its ledge, but only survives from some of it, is split by that outcome, and each part has a count.
 - Each part of a route that begins at the start is the best route to where that part ends. Ties go to fewer moves, then to the more forgiving last move, then to the slower one, and then to the weaker one, whichever ledge it leaves from and whichever way it runs. A walk is the slowest of all.
 - A prize in the air counts if the jump lands anywhere, even in a place with no way back.
 - Ledges with no way back are grouped into one place if each can be reached from the others. Such a place doesn't change the exit code, since many levels go only one way.

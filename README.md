@@ -18,7 +18,7 @@ The `route` command there prints:
       run +3, jump 8  from x 93..111, y 10   19 positions  lands on ledge 4 (cliff)
       run +3, jump 8  from x 176..177, y 20  2 positions   lands on ledge 6 (perch)  <- hardest
 
-An interval includes both of its ends. `jump 0` is running off an edge, and it has `no timing` if it works wherever the hero's last stride falls.
+An interval includes both of its ends. `jump 0` is running off an edge, and it has `no timing` if it works wherever the hero's last stride falls. A jump with `run 0` has `no timing` if its interval is the whole of its ledge, however short that is. A running jump always has a count.
 
 For a build log, give `check` the option `--brief`, before or after the level:
 

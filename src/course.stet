@@ -214,14 +214,7 @@ fn Course.jumps_in(self, style: Style, from: Size) -> List<Jump> {
   ledge = @ledges.areas[from]
   jumps = takeoffs.find_all(@world, @ledges, ledge, style).map(interval => {
     takeoffs.Takeoffs { first, last, goal } = interval
-    Jump {
-      from,
-      style,
-      first,
-      last,
-      goal,
-      needs_timing: not is_sure_drop(ledge, style, first, last),
-    }
+    Jump { from, style, first, last, goal, needs_timing: not is_sure(ledge, style, first, last) }
   })
 
   prove every jump in jumps {
@@ -240,13 +233,15 @@ fn Course.jumps_in(self, style: Style, from: Size) -> List<Jump> {
   jumps
 }
 
-// A hero who just keeps running leaves a ledge from somewhere in its last stride. If all of those
-// positions work, there's nothing for the player to get wrong.
-fn is_sure_drop(ledge: Area, style: Style, first: Int, last: Int) -> Bool {
+// A hero who jumps straight up may be anywhere on the ledge, and one who just keeps running leaves
+// it from somewhere in its last stride. If all of those positions work, there's nothing for the
+// player to get wrong.
+fn is_sure(ledge: Area, style: Style, first: Int, last: Int) -> Bool {
   proved require ledge.left <= first <= last <= ledge.right
     and (style.run != 0 or style.strength != 0)
-  claim result == has_last_stride(ledge, style, first, last)
+  claim result == cannot_miss(ledge, style, first, last)
 
+  if style.run == 0 { return first == ledge.left and last == ledge.right }
   if style.strength != 0 { return false }
   if style.run > 0 {
     last == ledge.right and first <= max(ledge.left, ledge.right - style.run + 1)
