@@ -51,7 +51,7 @@ A level is a JSON file such as [examples/cave.json](examples/cave.json), or `-` 
 The answers hold for a game that moves its hero like this. In each frame of a jump:
 
 1. The hero moves sideways by its running speed, or until it meets an ordinary solid. It keeps that speed, so it goes on once it has cleared a wall.
-2. It moves by its upward speed, or until it meets a solid, which sets that speed to 0. A one-way solid only stops it on the way down, with its feet level with the top.
+2. It moves by its upward speed, or as far as it can if a solid is in the way. That speed is set to 0 only if a solid cuts the move short. If the whole move fits, and the hero's head just reaches a ceiling, it keeps its speed for that frame. A one-way solid only stops it on the way down, with its feet level with the top.
 3. Gravity is subtracted from the upward speed. There's no limit on how fast it falls.
 4. If a solid's top is directly under any part of the hero, it has landed, unless that's a one-way solid and the upward speed is still above 0. If it's below every solid, prize and hazard, it has fallen out of the level.
 

@@ -740,3 +740,36 @@ test "a standing jump from a ledge of one position needs no timing" with scenari
       == printed("The hero can reach 1 of 1 prize.\n  gem  no timing")
   })
 }
+
+// A hero who is 12 high, under a ceiling at this y.
+fn with_ceiling(y: Int, scene: fn()) {
+  room = level_of([solid(0, -10, 40, 10), solid(0, y, 40, 10)])
+  with_level(Level { ..room, hero: Hero { width: 8, height: 12 } }, scene)
+}
+
+test "a hero whose head just reaches a ceiling keeps its speed" with scenarios {
+  with_ceiling(17, () => {
+    expect run_command("replay level.json --x 0 --y 0 --run 0 --jump 5") == printed("""
+      frame 0: x 0, y 0
+      frame 1: x 0, y 5
+      frame 2: x 0, y 5
+      frame 3: x 0, y 4
+      frame 4: x 0, y 2
+      frame 5: x 0, y 0
+      The hero lands.
+      """)
+  })
+}
+
+test "it loses its speed when a ceiling cuts the move short" with scenarios {
+  with_ceiling(16, () => {
+    expect run_command("replay level.json --x 0 --y 0 --run 0 --jump 5") == printed("""
+      frame 0: x 0, y 0
+      frame 1: x 0, y 4
+      frame 2: x 0, y 3
+      frame 3: x 0, y 1
+      frame 4: x 0, y 0
+      The hero lands.
+      """)
+  })
+}
