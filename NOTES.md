@@ -1,7 +1,7 @@
 # Notes
 
 ## Open questions about the spec
-- Should `check --brief` name the jump styles? Its ticket asks for just a count and a line for each prize, but rule 5 and SPEC.md say that a claim of unreachability always names them. The rule is kept: if the hero can't have some prize, the short report ends with the full report's line `Jump styles considered: …`. Otherwise it has no such line.
+None.
 
 ## Rules that must always hold
 1. A listed jump lands where it says, from every one of its takeoff positions, when I replay it frame by frame.
