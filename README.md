@@ -59,7 +59,21 @@ The hero dies at the first position where it overlaps a hazard, in step 1 or 2, 
 
 It touches a prize by overlapping it anywhere along the way, up to and including where it dies. It can't steer in the air. A ledge is an unbroken row of positions where it can stand, and it can walk to any of them and take off at any speed. [NOTES.md](NOTES.md) has the other decisions.
 
-A level of 10,000 platforms, with 27 jump styles, takes about 5 seconds on four cores if they're scattered, and up to about 20 if they make one long climb or descent, where a miss falls a long way. Each frame is traced, down to the level's lowest solid, prize or hazard, so long flights are slow: with gravity 1, one solid a billion units down makes 1,000 platforms take 40 seconds, and a jump strength of ten million makes two take 10. A wide hazard ends the falls that reach it: with lava just under those 1,000 platforms, they take a tenth of a second. `check` prints each prize's whole route, which comes to 400 MB for a row of 3,000 platforms with a coin on each. With `--brief` that's 66 KB, though the search is the same, and takes as long.
+## How long it takes
+These times were measured for `check --brief` on four cores, with 27 jump styles. `route` makes the same search.
+
+| Level | Seconds |
+|-|-|
+| 10,000 platforms, scattered | 1.5 |
+| A zigzag climb of 10,000 platforms | 4 |
+| The same between two walls, whether they're whole or made of 16-unit tiles | 3 |
+| The same with those walls 1,280 units apart, and not 320 | 8 |
+| A slanting climb of 10,000 platforms, where a miss falls a long way | 9 |
+| A slanting descent of as many | 13 |
+| A walled tower of 1,000 platforms, with 6,000 coins down its walls | 4 |
+| A chute with a column of 10,000 coins, or 20,000, or 40,000 | 0.1, 0.2, 0.5 |
+
+A slide down a straight wall costs little. Otherwise each frame is traced, down to the level's lowest solid, prize or hazard, so long flights are slow: with gravity 1, one solid a billion units down makes 1,000 platforms take 40 seconds, and a jump strength of ten million makes two take 10. A wide hazard ends the falls that reach it: with lava just under those 1,000 platforms, they take a tenth of a second. `check` prints each prize's whole route, which comes to 400 MB for a row of 3,000 platforms with a coin on each. With `--brief` that's 66 KB, though the search is the same, and takes as long.
 
 ## What's proved and what's tested
 All of this is about the physics above, which src/rules.stet states one unit at a time. A player can walk along a ledge, and jump or run off it in one of the level's styles, with no steering in the air. Each prize is judged by itself, so nothing says that one play can collect them all.
@@ -72,7 +86,7 @@ All of this is about the physics above, which src/rules.stet states one unit at 
 - The jump styles that are tried are just those that the level allows.
 
 **Proved, given two checks as the program runs.** It checks that each landing is on exactly one ledge, and it checks the answer of the route search, which isn't proved itself. If either check fails, it stops with an error.
-- A jump works from every position of its takeoff interval, and not from the ledge's positions just beside it. Its number of positions is right, and so is whether it needs timing.
+- A jump works from every position of its takeoff interval, and not from the ledge's positions just beside it. Its number of positions is right, and so is whether it needs timing: a standing jump has a count just if it misses from somewhere on its ledge.
 - No takeoff that works is left out, unless it lands on its own ledge or is for a prize that can be walked to from there.
 - A ledge or a prize is called reachable if, and only if, a player can get to it from the start and survive. Any other prize is `only by dying` if a player can touch it, and `never touched` if not.
 - Each route can be played from the start to its goal, its hardest jump is as stated, and no other route has a more forgiving one.
@@ -86,4 +100,4 @@ All of this is about the physics above, which src/rules.stet states one unit at 
 - That a printed row replays as printed, and that the short report and the full one agree on each prize and on the exit code.
 - Which of two equally forgiving routes is shown, and that each part of a route, from the start, is the best route to where it ends.
 
-Reading a level, the names of ledges, the order of `list`'s rows and the messages for bad input, with the hazard that they name, are tested by examples. test/size.sh runs large levels and the largest numbers, and test/lost_output.sh a full disk.
+Reading a level, the names of ledges, the order of `list`'s rows and the messages for bad input, with the hazard that they name, are tested by examples. test/size.sh runs large levels and the largest numbers, and test/lost_output.sh a full disk. No speed is proved: test/tall.sh limits the time for towers and chutes, and src/speed.tests the work for random deep shafts and for flights through many prizes.
