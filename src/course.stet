@@ -117,7 +117,7 @@ pub fn Course.new(take level: Level) -> Course {
     fail BadStart.on_a_hazard(level.hazards[id].name)
   }
 
-  if not world.walls.overlapping(spot).is_empty() { fail BadStart.inside_a_solid }
+  if physics.is_blocked(world, level.start.x, level.start.y) { fail BadStart.inside_a_solid }
 
   // What's left of standing is something to stand on, and the ledges have just those places.
   prove rules.can_stand(world, level.start.x, level.start.y)

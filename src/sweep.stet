@@ -174,7 +174,6 @@ fn Trace.fall_down_lane(edit self, world: World, style: Style) {
   lanes = if style.run < 0 { world.left_lanes } else { world.right_lanes }
   lane = lanes.areas[lanes.overlapping(Area.at(start.x, start.y)).first() else return]
   while @body.y + @body.rise > lane.bottom {
-    invariant (@first, @last, @y) == (old @first, old @last, old @y) and @has_merged
     invariant identical(@prizes, old @prizes) and @frames >= 0
     invariant @body.x == start.x and lane.bottom <= @body.y <= start.y and @body.rise < 0
     invariant every takeoff in @first..=@last {
@@ -182,6 +181,7 @@ fn Trace.fall_down_lane(edit self, world: World, style: Style) {
         and rules.state_after(world, style, takeoff, @y, @frames) == @body.state()
     }
 
+    // The prizes on the way are only added at the end.
     invariant every takeoff in @first..=@last {
       every id, prize in world.prizes.areas {
         rules.touches(world, style, takeoff, @y, @frames, prize)

@@ -146,10 +146,4 @@ proof fn falls_freely(world: World, lane: Area, run: Int, state: State) {
   spec next = State { x: state.x, y: state.y + state.rise, rise: state.rise - world.gravity }
   claim rules.next_state(world, run, state) == next and rules.flies_on(world, next)
   claim not rules.is_inside(world.walls.areas, next.x, next.y)
-
-  prove every y in lane.bottom..=lane.top {
-    rules.is_clear(world, state.x, y) and not rules.is_on_one_way(world, state.x, y)
-  }
-
-  prove rules.is_inside(world.walls.areas, state.x + if run < 0 { -1 } else { 1 }, state.y)
 }

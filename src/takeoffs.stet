@@ -159,6 +159,7 @@ fn join(stretches: [Stretch]) -> List<Takeoffs> {
     }
 
     for done, goal in stretch.goals {
+      // The intervals cover just the earlier stretches, and this one for the goals so far.
       invariant are_apart(intervals) and is_latest(intervals, latest)
       invariant every interval in intervals {
         stretches[0].first <= interval.first <= stretch.first and interval.last <= stretch.last
