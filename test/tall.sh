@@ -1,6 +1,6 @@
 #!/bin/bash
 # Times the built program on tall levels. Machines differ, so the limits are on processor time, and
-# are set by a plain climb of 10,000 platforms, which takes 5 seconds on four cores.
+# are set by a plain climb of 10,000 platforms, which takes about 4 seconds on four cores.
 set -eu
 
 # Writes a level, whose rectangles the awk statements in $1 list by `solid` and `prize`.
