@@ -334,7 +334,7 @@ test "a fall goes on down to a hazard that's below every solid" with scenarios {
 }
 
 test "spikes cut a ledge, and a prize among them costs the hero's life" with scenarios {
-  prizes = [prize("gem", 18, 0), Prize { ..prize("door", 36, 0), width: 2, height: 4 }]
+  prizes = [prize("gem", 18, 0), prize("door", 36, 0, 2, 4)]
   hazards = [hazard("spikes", 18, 0, 4, 2), hazard("embers", 4, -1, 4, 1)]
   with_tall_hero(level_of([Solid { ..floor, name: "floor" }], prizes, hazards), () => {
     expect run_command("list level.json") == printed("""
@@ -501,7 +501,7 @@ test "the short report of a level with no prizes is just its count" with scenari
 }
 
 test "the short report words its numbers as the full one does" with scenarios {
-  banner = Prize { ..prize("banner", 0, 8), width: 1200 }
+  banner = prize("banner", 0, 8, 1200, 1)
   level = Level {
     ..level_of([solid(0, -2, 1300, 2)], [banner]),
     hero: Hero { width: 2, height: 3 },
@@ -528,10 +528,7 @@ test "the short report lines up names by their width, and not their bytes" with 
 
 test "the short report knows hazards and one-way solids" with scenarios {
   solids = [solid(0, -2, 14, 2), one_way(4, 7, 10, 1), one_way(22, 11, 20, 1), solid(30, -2, 20, 2)]
-  prizes = [
-    Prize { ..prize("door", 46, 0), width: 2, height: 4 },
-    Prize { ..prize("key", 38, 13), width: 2, height: 2 },
-  ]
+  prizes = [prize("door", 46, 0, 2, 4), prize("key", 38, 13, 2, 2)]
   hazards = [hazard("lava", -20, -14, 90, 2), hazard("saw", 30, 12, 2, 2)]
   with_tall_hero(Level { ..level_of(solids, prizes, hazards), run_speeds: [0, 2] }, () => {
     expect run_command("check level.json --brief") == printed("""
@@ -543,7 +540,7 @@ test "the short report knows hazards and one-way solids" with scenarios {
 }
 
 test "the short report leaves out a place with no way back" with scenarios {
-  prizes = [Prize { ..prize("door", 50, -30), width: 2, height: 3 }, prize("key", 4, 12)]
+  prizes = [prize("door", 50, -30, 2, 3), prize("key", 4, 12)]
   level = level_of([solid(0, -2, 20, 2), solid(20, -32, 40, 2)], prizes)
   with_tall_hero(Level { ..level, run_speeds: [0, 2] }, () => {
     expect run_command("check level.json --brief") == printed("""
@@ -583,9 +580,7 @@ fn with_game_hero(level: Level, scene: fn()) {
   with_level(Level { ..level, hero, run_speeds: [0, 2, 3, 4], jump_strengths: [6, 9, 12] }, scene)
 }
 
-fn coin(number: Int, x: Int, y: Int) -> Prize {
-  Prize { ..prize("coin {number}", x, y), width: 8, height: 8 }
-}
+fn coin(number: Int, x: Int, y: Int) -> Prize { prize("coin {number}", x, y, 8, 8) }
 
 test "one drop collects a column of coins" with scenarios {
   solids = [solid(0, -16, 64, 16), solid(112, -256, 16, 392), solid(0, -272, 128, 16)]
@@ -633,7 +628,7 @@ test "each coin down a tower's walls has its own hardest jump" with scenarios {
 
 test "a tower's walls may be made of tiles" with scenarios {
   tiles = List.filled_by(56, at => solid(-16 + at % 2 * 336, at / 2 * 16, 16, 16))
-  door = Prize { ..prize("door", 100, 288), width: 120, height: 16 }
+  door = prize("door", 100, 288, 120, 16)
   with_game_hero(level_of(zigzag(6) + tiles, [door]), () => {
     expect run_command("check level.json --brief")
       == printed("The hero can reach 1 of 1 prize.\n  door  24 positions")
@@ -644,10 +639,7 @@ test "a tower's walls may be made of tiles" with scenarios {
 fn with_shaft_of_planks(scene: fn()) {
   shaft = [solid(0, -16, 16, 16), solid(-16, 0, 16, 96), solid(16, 0, 16, 96)]
   planks = List.filled_by(3, at => one_way(0, 28 + 32 * at, 16, 4))
-  prizes = [
-    Prize { ..prize("key", 4, 68), width: 8, height: 8 },
-    Prize { ..prize("door", 104, 96), width: 8, height: 16 },
-  ]
+  prizes = [prize("key", 4, 68, 8, 8), prize("door", 104, 96, 8, 16)]
   level = Level {
     ..level_of(shaft + planks + [solid(88, 80, 32, 16)], prizes),
     hero: Hero { width: 12, height: 20 },
@@ -711,7 +703,7 @@ test "a running jump keeps its count, and so does a standing one that can miss" 
     solid(10, 0, 2, 40),
     Solid { ..one_way(2, 3, 8, 1), name: "plank" },
   ]
-  gem = Prize { ..prize("gem", 0, 15), width: 10 }
+  gem = prize("gem", 0, 15, 10, 1)
   level = Level {
     ..level_of(solids, [gem], [hazard("spikes", 0, 20, 10, 1)]),
     hero: Hero { width: 2, height: 2 },

@@ -10,7 +10,9 @@ pub fn one_way(x: Int, y: Int, width: Int, height: Int) -> Solid {
   Solid { ..solid(x, y, width, height), one_way: true }
 }
 
-pub fn prize(name: Str, x: Int, y: Int) -> Prize { Prize { name, x, y, width: 1, height: 1 } }
+pub fn prize(name: Str, x: Int, y: Int, width: Int = 1, height: Int = 1) -> Prize {
+  Prize { name, x, y, width, height }
+}
 
 pub fn hazard(name: Str, x: Int, y: Int, width: Int, height: Int) -> Hazard {
   Hazard { name, x, y, width, height }
@@ -53,8 +55,8 @@ pub fn random_level(seed: u64) -> Level {
 
   var prizes = List<Prize>()
   for number in 0..rng.below(5) {
-    spot = prize("p{number}", rng.below(50) - 25, rng.below(34) - 14)
-    prizes.push(Prize { ..spot, width: 1 + rng.below(3), height: 1 + rng.below(3) })
+    (x, y) = (rng.below(50) - 25, rng.below(34) - 14)
+    prizes.push(prize("p{number}", x, y, 1 + rng.below(3), 1 + rng.below(3)))
   }
 
   var hazards = List<Hazard>()
@@ -85,7 +87,7 @@ fn add_canopy(edit level: Level, edit rng: random.Rng) {
   y = level.hero.height
   level.run_speeds.push(0)
   level.solids.push(one_way(x, y - 1, width - rng.below(2), 1))
-  level.prizes.push(Prize { ..prize("banner", x, y + 1), width: width - rng.below(2) })
+  level.prizes.push(prize("banner", x, y + 1, width - rng.below(2), 1))
   if rng.below(2) == 0 {
     level.hazards.push(hazard("wire", x, y + 3, width - rng.below(2), 1))
   }
@@ -114,7 +116,7 @@ pub fn random_shaft(seed: u64) -> Level {
       0 => level.solids.push(solid(x, y, 2, 2))
       1 => level.solids.push(one_way(x, y, 2, 2))
       2 => level.hazards.push(hazard("h{number}", x, y, 2, 2))
-      else => level.prizes.push(Prize { ..prize("p{number}", x, y), width: 2 })
+      else => level.prizes.push(prize("p{number}", x, y, 2, 1))
     }
   }
 

@@ -83,7 +83,7 @@ test "a tie goes to the slower style, though it leaves from another ledge" {
 }
 
 test "a tie goes to the weaker style, though it runs the other way" {
-  banner = Prize { ..prize("banner", -4, 3), width: 7 }
+  banner = prize("banner", -4, 3, 7, 1)
   level = Level { ..level_of([solid(0, -1, 1, 1)], [banner]), jump_strengths: [2, 3] }
   expect styles_to(level, :fatal_prize(0)) == ["run -2, jump 2"]
 }
