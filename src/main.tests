@@ -3,7 +3,7 @@ import json
 import random
 import server/scenarios { CommandResult, run_command }
 import ./level { Hazard, Hero, Level, Point, Prize, Solid }
-import ./samples { hazard, level_of, one_way, prize, random_level, solid }
+import ./samples { for_tall_hero, hazard, islands, level_of, one_way, prize, random_level, solid }
 import ./transcript { lines_of }
 
 const cave: [u8] = embed "../examples/cave.json"
@@ -11,16 +11,13 @@ const cave_report: [u8] = embed "../examples/cave.txt"
 const forge: [u8] = embed "../examples/forge.json"
 const forge_report: [u8] = embed "../examples/forge.txt"
 
-fn with_cave(scene: fn()) {
-  files: [(Str, [u8])] = [("cave.json", cave)]
+// Runs a scene on a machine that has just this file.
+fn with_file(name: Str, contents: [u8], scene: fn()) {
+  files: [(Str, [u8])] = [(name, contents)]
   scenarios.run(main, autostart: false, files: files, scene)
 }
 
-fn with_level(level: Level, scene: fn()) {
-  source = json.encode(level)
-  files: [(Str, [u8])] = [("level.json", source.bytes)]
-  scenarios.run(main, autostart: false, files: files, scene)
-}
+fn with_level(level: Level, scene: fn()) { with_file("level.json", json.encode(level), scene) }
 
 fn printed(text: Str, exit_code: u8 = 0) -> CommandResult {
   CommandResult { exit_code, stdout: "{text}\n" }
@@ -29,7 +26,7 @@ fn printed(text: Str, exit_code: u8 = 0) -> CommandResult {
 fn refused(why: Str) -> CommandResult { CommandResult { exit_code: 2, stderr: "jumps: {why}\n" } }
 
 test "replay prints each frame, and a prize when it's first touched" with scenarios {
-  with_cave(() => {
+  with_file("cave.json", cave, () => {
     expect run_command("replay cave.json --x 204 --y -70 --run -3 --jump 2") == printed("""
       frame 0: x 204, y -70
       frame 1: x 201, y -68
@@ -48,7 +45,7 @@ const styles =
   "Jump styles considered: run -3, 0, +3 with jump 0, 5, 8, and no steering in the air."
 
 test "list prints one ledge's jumps, or every ledge's" with scenarios {
-  with_cave(() => {
+  with_file("cave.json", cave, () => {
     expect run_command("list cave.json 3") == printed("""
       {styles}
 
@@ -75,7 +72,7 @@ test "list prints one ledge's jumps, or every ledge's" with scenarios {
 }
 
 test "check prints the whole report, and exits with 1 if a prize can't be reached" with scenarios {
-  with_cave(() => {
+  with_file("cave.json", cave, () => {
     expect run_command("check cave.json")
       == CommandResult { exit_code: 1, stdout: cave_report.utf8_lossy() }
   })
@@ -89,7 +86,7 @@ test "check exits with 0 if every prize can be reached" with scenarios {
       "prizes": [\{"name": "door", "x": 8, "y": 0, "width": 1, "height": 1}]
     }
     """
-  with_cave(() => {
+  scenarios.run(main, autostart: false, () => {
     expect run_command("check -", input: room) == printed("""
       From ledge 1, the hero can reach 1 of 1 ledge and 1 of 1 prize.
         Jump styles considered: run -1, +1 with jump 0, 2, and no steering in the air.
@@ -104,7 +101,7 @@ test "check exits with 0 if every prize can be reached" with scenarios {
 }
 
 test "route shows the way to a ledge, or says which styles found none" with scenarios {
-  with_cave(() => {
+  with_file("cave.json", cave, () => {
     expect run_command("route cave.json 3") == printed("""
       Route to ledge 3 (stump), whose hardest jump works from 19 positions:
         run +3, jump 8  from x 45..63, y 0  19 positions  lands on ledge 3 (stump)  <- hardest
@@ -165,7 +162,7 @@ fn expect_rows_to_replay(file: Str, step: Int = 1) -> Int {
 }
 
 test "a printed jump replays from both ends of its interval, and not beside it" with scenarios {
-  with_cave(() => { expect expect_rows_to_replay("cave.json") > 30 })
+  with_file("cave.json", cave, () => { expect expect_rows_to_replay("cave.json") > 30 })
 }
 
 test "so does one among ledges that all have the same y" with scenarios {
@@ -284,7 +281,7 @@ test "a start where the hero can't stand is refused" with scenarios {
 }
 
 test "bad input is refused" with scenarios {
-  with_cave(() => {
+  with_file("cave.json", cave, () => {
     takeoff = "--x 10 --y 1 --run 0 --jump 1"
     expect run_command("replay cave.json {takeoff}") == refused("the hero can't stand at x 10, y 1")
     expect run_command("replay none {takeoff}") == refused("none: no such file or folder")
@@ -294,17 +291,13 @@ test "bad input is refused" with scenarios {
   })
 }
 
-// A hero who is 2 wide and 3 high, and whose jump rises 4 + 3 + 2 + 1 units.
-fn with_tall_hero(level: Level, scene: fn()) {
-  with_level(Level { ..level, hero: Hero { width: 2, height: 3 }, jump_strengths: [4] }, scene)
-}
-
 const floor = solid(0, -2, 40, 2)
 
 test "replay ends at the position of death, and names the first hazard there" with scenarios {
   prizes = [prize("coin", 10, 2), prize("gem", 11, 2)]
   hazards = [hazard("beam", 10, 1, 1, 20), hazard("spikes", 10, 0, 4, 1)]
-  with_tall_hero(level_of([floor], prizes, hazards), () => {
+  level = for_tall_hero(level_of([floor], prizes, hazards))
+  with_level(level, () => {
     expect run_command("replay level.json --x 0 --y 0 --run 20 --jump 4") == printed("""
       frame 0: x 0, y 0
       frame 1: x 9, y 0, touches coin
@@ -314,7 +307,8 @@ test "replay ends at the position of death, and names the first hazard there" wi
 }
 
 test "a fall goes on down to a hazard that's below every solid" with scenarios {
-  with_tall_hero(level_of([floor], hazards: [hazard("lava", 40, -30, 60, 2)]), () => {
+  level = for_tall_hero(level_of([floor], hazards: [hazard("lava", 40, -30, 60, 2)]))
+  with_level(level, () => {
     expect run_command("replay level.json --x 39 --y 0 --run 2 --jump 0") == printed("""
       frame 0: x 39, y 0
       frame 1: x 41, y 0
@@ -336,7 +330,8 @@ test "a fall goes on down to a hazard that's below every solid" with scenarios {
 test "spikes cut a ledge, and a prize among them costs the hero's life" with scenarios {
   prizes = [prize("gem", 18, 0), prize("door", 36, 0, 2, 4)]
   hazards = [hazard("spikes", 18, 0, 4, 2), hazard("embers", 4, -1, 4, 1)]
-  with_tall_hero(level_of([Solid { ..floor, name: "floor" }], prizes, hazards), () => {
+  level = for_tall_hero(level_of([Solid { ..floor, name: "floor" }], prizes, hazards))
+  with_level(level, () => {
     expect run_command("list level.json") == printed("""
       Jump styles considered: run -2, +2 with jump 0, 4, and no steering in the air.
 
@@ -355,7 +350,8 @@ test "spikes cut a ledge, and a prize among them costs the hero's life" with sce
 test "a start that overlaps a hazard is refused by its name" with scenarios {
   // The hero is on the floor, in it, or above it.
   ground = solid(0, each(-2, -1, -3), 40, 2)
-  with_tall_hero(level_of([ground], hazards: [hazard("spikes", 1, 2, 2, 2)]), () => {
+  level = for_tall_hero(level_of([ground], hazards: [hazard("spikes", 1, 2, 2, 2)]))
+  with_level(level, () => {
     expect run_command("check level.json")
       == refused("level.json: the hero starts on a hazard: spikes")
   })
@@ -363,7 +359,8 @@ test "a start that overlaps a hazard is refused by its name" with scenarios {
 
 test "so is a takeoff, by the first hazard's name as it was written" with scenarios {
   hazards = [hazard(`the "scie" à eau`, 21, 0, 1, 1), hazard("spikes", 20, 0, 4, 1)]
-  with_tall_hero(level_of([floor], hazards: hazards), () => {
+  level = for_tall_hero(level_of([floor], hazards: hazards))
+  with_level(level, () => {
     expect run_command("replay level.json --x 20 --y {each(0, -1)} --run 0 --jump 4").stderr
       .ends_with(`on a hazard: the "scie" à eau` + "\n")
     expect run_command("replay level.json --x 19 --y 0 --run 0 --jump 4")
@@ -373,7 +370,8 @@ test "so is a takeoff, by the first hazard's name as it was written" with scenar
 }
 
 test "a jump goes up through a one-way solid, and lands on it" with scenarios {
-  with_tall_hero(level_of([floor, one_way(0, 6, 12, 1)]), () => {
+  level = for_tall_hero(level_of([floor, one_way(0, 6, 12, 1)]))
+  with_level(level, () => {
     expect run_command("replay level.json --x 4 --y 0 --run 0 --jump 4") == printed("""
       frame 0: x 4, y 0
       frame 1: x 4, y 4
@@ -389,7 +387,8 @@ test "a jump goes up through a one-way solid, and lands on it" with scenarios {
 }
 
 test "it lands at once if it gets to the top just as it stops rising" with scenarios {
-  with_tall_hero(level_of([floor, one_way(0, 9, 12, 1)]), () => {
+  level = for_tall_hero(level_of([floor, one_way(0, 9, 12, 1)]))
+  with_level(level, () => {
     expect run_command("replay level.json --x 4 --y 0 --run 0 --jump 4") == printed("""
       frame 0: x 4, y 0
       frame 1: x 4, y 4
@@ -404,8 +403,9 @@ test "it lands at once if it gets to the top just as it stops rising" with scena
 test "the hero walks through a one-way hill, whose top joins an ordinary one" with scenarios {
   hill = Solid { ..one_way(10, -2, 8, 8), name: "hill" }
   step = Solid { ..solid(18, 4, 4, 2), name: "step" }
-  level = level_of([hill, solid(0, -2, 30, 2), step], [prize("coin", 13, 1)])
-  with_tall_hero(Level { ..level, run_speeds: [0, 2] }, () => {
+  solids = [hill, solid(0, -2, 30, 2), step]
+  level = for_tall_hero(level_of(solids, [prize("coin", 13, 1)]), run_speeds: [0, 2])
+  with_level(level, () => {
     expect run_command("list level.json") == printed("""
       Jump styles considered: run -2, 0, +2 with jump 0, 4, and no steering in the air.
 
@@ -424,22 +424,16 @@ test "the hero walks through a one-way hill, whose top joins an ordinary one" wi
 }
 
 test "check reports on a level with both hazards and one-way solids" with scenarios {
-  files: [(Str, [u8])] = [("forge.json", forge)]
-  scenarios.run(main, autostart: false, files: files, () => {
+  with_file("forge.json", forge, () => {
     expect run_command("check forge.json")
       == CommandResult { exit_code: 1, stdout: forge_report.utf8_lossy() }
     expect expect_rows_to_replay("forge.json") == 15
   })
 }
 
-// The gap to the island is easier than the one from there to the rock.
-fn with_islands(prizes: [Prize], scene: fn(), hazards: [Hazard] = []) {
-  solids = [solid(0, -2, 20, 2), solid(32, -2, 10, 2), solid(58, -2, 6, 2)]
-  with_tall_hero(Level { ..level_of(solids, prizes, hazards), run_speeds: [0, 2] }, scene)
-}
-
 test "--brief, before or after the level, prints a line for each prize" with scenarios {
-  with_islands([prize("old map", 5, 0), prize("key", 36, 0), prize("gem", 61, 0)], () => {
+  prizes = [prize("old map", 5, 0), prize("key", 36, 0), prize("gem", 61, 0)]
+  with_level(islands(prizes), () => {
     expect run_command(each("check level.json --brief", "check --brief level.json")) == printed("""
       The hero can reach 3 of 3 prizes.
         gem      5 positions
@@ -457,7 +451,7 @@ test "prizes that tie in the short report keep the level's order" with scenarios
     prize("bell", 3, 0),
     prize("high coin", 10, 11),
   ]
-  with_islands(prizes, () => {
+  with_level(islands(prizes), () => {
     expect run_command("check --brief level.json") == printed("""
       The hero can reach 5 of 5 prizes.
         high coin    3 positions
@@ -478,7 +472,7 @@ test "prizes that the hero can't have come first, as a tie, and the styles are n
     prize("pearl", 23, -4),
     prize("moon", 9, 90),
   ]
-  with_islands(prizes, () => {
+  with_level(islands(prizes), () => {
     expect run_command("check level.json --brief") == printed(
       """
         The hero can reach 2 of 5 prizes.
@@ -495,28 +489,23 @@ test "prizes that the hero can't have come first, as a tie, and the styles are n
 }
 
 test "the short report of a level with no prizes is just its count" with scenarios {
-  with_islands([], () => {
+  with_level(islands([]), () => {
     expect run_command("check level.json --brief") == printed("The hero can reach 0 of 0 prizes.")
   })
 }
 
 test "the short report words its numbers as the full one does" with scenarios {
   banner = prize("banner", 0, 8, 1200, 1)
-  level = Level {
-    ..level_of([solid(0, -2, 1300, 2)], [banner]),
-    hero: Hero { width: 2, height: 3 },
-    run_speeds: [0, 2],
-    jump_strengths: [4],
-  }
-
-  with_level(level, () => {
+  level = for_tall_hero(level_of([solid(0, -2, 1300, 2)], [banner]), run_speeds: [0, 2])
+  scenarios.run(main, autostart: false, () => {
     expect run_command("check - --brief", input: json.encode(level))
       == printed("The hero can reach 1 of 1 prize.\n  banner  1,201 positions")
   })
 }
 
 test "the short report lines up names by their width, and not their bytes" with scenarios {
-  with_islands([prize("épée", 5, 0), prize("宝石箱", 6, 0), prize("x", 7, 0)], () => {
+  prizes = [prize("épée", 5, 0), prize("宝石箱", 6, 0), prize("x", 7, 0)]
+  with_level(islands(prizes), () => {
     expect run_command("check level.json --brief") == printed("""
       The hero can reach 3 of 3 prizes.
         épée    no timing
@@ -530,7 +519,8 @@ test "the short report knows hazards and one-way solids" with scenarios {
   solids = [solid(0, -2, 14, 2), one_way(4, 7, 10, 1), one_way(22, 11, 20, 1), solid(30, -2, 20, 2)]
   prizes = [prize("door", 46, 0, 2, 4), prize("key", 38, 13, 2, 2)]
   hazards = [hazard("lava", -20, -14, 90, 2), hazard("saw", 30, 12, 2, 2)]
-  with_tall_hero(Level { ..level_of(solids, prizes, hazards), run_speeds: [0, 2] }, () => {
+  level = for_tall_hero(level_of(solids, prizes, hazards), run_speeds: [0, 2])
+  with_level(level, () => {
     expect run_command("check level.json --brief") == printed("""
       The hero can reach 2 of 2 prizes.
         key   3 positions
@@ -541,8 +531,9 @@ test "the short report knows hazards and one-way solids" with scenarios {
 
 test "the short report leaves out a place with no way back" with scenarios {
   prizes = [prize("door", 50, -30, 2, 3), prize("key", 4, 12)]
-  level = level_of([solid(0, -2, 20, 2), solid(20, -32, 40, 2)], prizes)
-  with_tall_hero(Level { ..level, run_speeds: [0, 2] }, () => {
+  solids = [solid(0, -2, 20, 2), solid(20, -32, 40, 2)]
+  level = for_tall_hero(level_of(solids, prizes), run_speeds: [0, 2])
+  with_level(level, () => {
     expect run_command("check level.json --brief") == printed("""
       The hero can reach 2 of 2 prizes.
         key   2 positions
@@ -552,7 +543,7 @@ test "the short report leaves out a place with no way back" with scenarios {
 }
 
 test "--brief refuses a bad level as check does" with scenarios {
-  with_islands([prize("key", 36, 0)], hazards: [hazard("spikes", 1, 0, 2, 1)], scene: () => {
+  with_level(islands([prize("key", 36, 0)], [hazard("spikes", 1, 0, 2, 1)]), () => {
     expect run_command("check level.json --brief")
       == refused("level.json: the hero starts on a hazard: spikes")
     expect run_command("check none --brief") == refused("none: no such file or folder")
@@ -560,7 +551,7 @@ test "--brief refuses a bad level as check does" with scenarios {
 }
 
 test "the other commands refuse --brief" with scenarios {
-  with_cave(() => {
+  with_file("cave.json", cave, () => {
     command =
       each("list cave.json", "route cave.json 3", "replay cave.json --x 0 --y 0 --run 0 --jump 5")
     expect run_command(command).exit_code == 0
@@ -569,15 +560,15 @@ test "the other commands refuse --brief" with scenarios {
 }
 
 test "the help mentions --brief" with scenarios {
-  with_cave(() => {
+  scenarios.run(main, autostart: false, () => {
     expect run_command(each("--help", "check --help")).stdout.contains("--brief")
   })
 }
 
-// A hero who is 12 wide and 20 high, with 27 jump styles.
-fn with_game_hero(level: Level, scene: fn()) {
+// The same level for a hero who is 12 wide and 20 high, with 27 jump styles.
+fn for_game_hero(level: Level) -> Level {
   hero = Hero { width: 12, height: 20 }
-  with_level(Level { ..level, hero, run_speeds: [0, 2, 3, 4], jump_strengths: [6, 9, 12] }, scene)
+  Level { ..level, hero, run_speeds: [0, 2, 3, 4], jump_strengths: [6, 9, 12] }
 }
 
 fn coin(number: Int, x: Int, y: Int) -> Prize { prize("coin {number}", x, y, 8, 8) }
@@ -586,7 +577,8 @@ test "one drop collects a column of coins" with scenarios {
   solids = [solid(0, -16, 64, 16), solid(112, -256, 16, 392), solid(0, -272, 128, 16)]
   coins = List.filled_by(12, number => coin(number, 102, -32 - 16 * number))
   rows = coins.map(each_coin => "\n  {each_coin.name.pad_end(7)}  no timing").join("")
-  with_game_hero(level_of(solids, coins), () => {
+  level = for_game_hero(level_of(solids, coins))
+  with_level(level, () => {
     expect run_command("check level.json --brief")
       == printed("The hero can reach 12 of 12 prizes.{rows}")
   })
@@ -601,7 +593,8 @@ fn zigzag(count: Size) -> List<Solid> {
 test "each coin down a tower's walls has its own hardest jump" with scenarios {
   solids = zigzag(3) + [solid(-16, 0, 16, 304), solid(320, 0, 16, 304)]
   coins = List.filled_by(18, number => coin(number, 4 + number % 2 * 304, 4 + number / 2 * 16))
-  with_game_hero(level_of(solids, coins), () => {
+  level = for_game_hero(level_of(solids, coins))
+  with_level(level, () => {
     expect run_command("check level.json --brief") == printed("""
       The hero can reach 18 of 18 prizes.
         coin 17  19 positions
@@ -629,30 +622,29 @@ test "each coin down a tower's walls has its own hardest jump" with scenarios {
 test "a tower's walls may be made of tiles" with scenarios {
   tiles = List.filled_by(56, at => solid(-16 + at % 2 * 336, at / 2 * 16, 16, 16))
   door = prize("door", 100, 288, 120, 16)
-  with_game_hero(level_of(zigzag(6) + tiles, [door]), () => {
+  level = for_game_hero(level_of(zigzag(6) + tiles, [door]))
+  with_level(level, () => {
     expect run_command("check level.json --brief")
       == printed("The hero can reach 1 of 1 prize.\n  door  24 positions")
   })
 }
 
 // Three planks in a shaft that the hero has 5 positions in, and then a leap to the door.
-fn with_shaft_of_planks(scene: fn()) {
+fn shaft_of_planks() -> Level {
   shaft = [solid(0, -16, 16, 16), solid(-16, 0, 16, 96), solid(16, 0, 16, 96)]
   planks = List.filled_by(3, at => one_way(0, 28 + 32 * at, 16, 4))
   prizes = [prize("key", 4, 68, 8, 8), prize("door", 104, 96, 8, 16)]
-  level = Level {
+  Level {
     ..level_of(shaft + planks + [solid(88, 80, 32, 16)], prizes),
     hero: Hero { width: 12, height: 20 },
     run_speeds: [0, 3],
     jump_strengths: [8],
     start: Point { x: 2, y: 0 },
   }
-
-  with_level(level, scene)
 }
 
 test "a standing jump that can't miss isn't the hardest on a route" with scenarios {
-  with_shaft_of_planks(() => {
+  with_level(shaft_of_planks(), () => {
     expect run_command("check level.json") == printed("""
       From ledge 2, the hero can reach 5 of 5 ledges and 2 of 2 prizes.
         Jump styles considered: run -3, 0, +3 with jump 0, 8, and no steering in the air.
@@ -734,13 +726,13 @@ test "a standing jump from a ledge of one position needs no timing" with scenari
 }
 
 // A hero who is 12 high, under a ceiling at this y.
-fn with_ceiling(y: Int, scene: fn()) {
+fn room_with_ceiling(y: Int) -> Level {
   room = level_of([solid(0, -10, 40, 10), solid(0, y, 40, 10)])
-  with_level(Level { ..room, hero: Hero { width: 8, height: 12 } }, scene)
+  Level { ..room, hero: Hero { width: 8, height: 12 } }
 }
 
 test "a hero whose head just reaches a ceiling keeps its speed" with scenarios {
-  with_ceiling(17, () => {
+  with_level(room_with_ceiling(17), () => {
     expect run_command("replay level.json --x 0 --y 0 --run 0 --jump 5") == printed("""
       frame 0: x 0, y 0
       frame 1: x 0, y 5
@@ -754,7 +746,7 @@ test "a hero whose head just reaches a ceiling keeps its speed" with scenarios {
 }
 
 test "it loses its speed when a ceiling cuts the move short" with scenarios {
-  with_ceiling(16, () => {
+  with_level(room_with_ceiling(16), () => {
     expect run_command("replay level.json --x 0 --y 0 --run 0 --jump 5") == printed("""
       frame 0: x 0, y 0
       frame 1: x 0, y 4

@@ -1,6 +1,6 @@
 // Levels for the tests.
 import random
-import ./level { Hazard, Hero, Level, Point, Prize, Solid }
+import ./level { Hazard, Hero, Level, Point, Prize, Solid, Speed }
 
 pub fn solid(x: Int, y: Int, width: Int, height: Int) -> Solid {
   Solid { name: none, x, y, width, height }
@@ -30,6 +30,17 @@ pub fn level_of(solids: [Solid], prizes: [Prize] = [], hazards: [Hazard] = []) -
     prizes,
     hazards,
   }
+}
+
+// The same level for a hero who is 2 wide and 3 high, and whose jump rises 4 + 3 + 2 + 1 units.
+pub fn for_tall_hero(level: Level, run_speeds: [Speed] = [2]) -> Level {
+  Level { ..level, hero: Hero { width: 2, height: 3 }, run_speeds, jump_strengths: [4] }
+}
+
+// The gap to the island is easier than the one from there to the rock.
+pub fn islands(prizes: [Prize], hazards: [Hazard] = []) -> Level {
+  solids = [solid(0, -2, 20, 2), solid(32, -2, 10, 2), solid(58, -2, 6, 2)]
+  for_tall_hero(level_of(solids, prizes, hazards), run_speeds: [0, 2])
 }
 
 // A small, crowded level that fits in x -30..30 and y -15..25, with a floor under its start.
