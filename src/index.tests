@@ -6,14 +6,14 @@ fn Shape.area(self) -> Area {
   Area { left: @x, right: Int(@x) + @width, bottom: @y, top: Int(@y) + @height }
 }
 
-test "finds each overlapping area once" (shapes: List<Shape>, shape: Shape) {
+test "an index finds each overlapping area once" (shapes: List<Shape>, shape: Shape) {
   areas = shapes.map(each_shape => each_shape.area())
   query = shape.area()
   expected = List.filled_by(areas.size, id => id).filter(id => areas[id].overlaps(query))
   expect Index(areas).overlapping(query).sorted().map(id => Int(id)) == expected
 }
 
-test "finds a few tiles among many" {
+test "an index finds a few tiles among many" {
   tiles = Index(List.filled_by(10_000, id => Area.at(id % 100, id / 100)))
   expect tiles.overlapping(Area.between(8, 51, 7, 50)).sorted() == [5007, 5008, 5107, 5108]
   expect tiles.overlapping(Area.at(100, 0)) == []
@@ -26,7 +26,7 @@ fn nodes_visited(tree: Tree, query: Area) -> Int {
   1 + nodes_visited(low, query) + nodes_visited(high, query)
 }
 
-test "finds one of many deep pillars without looking at the rest" {
+test "an index finds one of many deep pillars without looking at the rest" {
   pillars = List.filled_by(2000, id => {
     top = id * 37 % 51
     Area { left: 80 * id, right: 80 * id + 40, bottom: top - 1_000_000, top }

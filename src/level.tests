@@ -23,7 +23,7 @@ fn complaint(from: Str, to: Str) -> Text {
   "none"
 }
 
-test "reads a level" {
+test "a level is read from JSON" {
   level = parse(source)
   expect level.hero == Hero { width: 2, height: 3 }
   expect level.start == Point { x: -5, y: 0 }
@@ -38,7 +38,7 @@ test "a solid is one-way only if it says so" {
   expect level.solids[0].one_way == is_one_way and not parse(source).solids[0].one_way
 }
 
-test "says which value is wrong, and why" {
+test "a bad level's message says which value is wrong, and why" {
   expect complaint(`"gravity": 1`, `"gravity": 0`) == `"gravity": must be 1 to 1000000000`
   expect complaint(`"gravity": 1`, `"gravity": 0.5`).starts_with(`"gravity": `)
   expect complaint(`"width": 20`, `"width": 1000000001`)

@@ -2,7 +2,7 @@ import ./level { Solid }
 import ./samples { level_of, solid }
 
 // This runs out of time if each row looks through the floor's tiles for its name.
-test "lists many jumps that land on a floor of many tiles" {
+test "many jumps that land on a floor of many tiles are listed quickly" {
   floor = List.filled_by(200_000, x => Solid { ..solid(x, -1, 1, 1), name: "grass" })
   platforms = List.filled_by(15_000, id => solid(20 + 13 * id, 2, 2, 1))
   course = Course(level_of(floor + platforms))

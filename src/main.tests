@@ -161,16 +161,16 @@ fn expect_rows_to_replay(file: Str, step: Int = 1) -> Int {
   rows.size
 }
 
-test "a printed jump replays from both ends of its interval, and not beside it" with scenarios {
+test "a listed jump replays from both ends of its interval, and not beside it" with scenarios {
   with_file("cave.json", cave, () => { expect expect_rows_to_replay("cave.json") > 30 })
 }
 
-test "so does one among ledges that all have the same y" with scenarios {
+test "a listed jump replays as printed among ledges that all have the same y" with scenarios {
   stones = [solid(0, -1, 10, 1), solid(12, -1, 2, 1), solid(15, -1, 1, 1), solid(18, -1, 9, 1)]
   with_level(level_of(stones), () => { expect expect_rows_to_replay("level.json") > 10 })
 }
 
-test "so do a random level's" (seed: u64) with scenarios {
+test "a random level's listed jumps replay as printed" (seed: u64) with scenarios {
   with_level(random_level(seed), () => { _ = expect_rows_to_replay("level.json", step: 13) })
 }
 
@@ -280,7 +280,8 @@ test "a start where the hero can't stand is refused" with scenarios {
   })
 }
 
-test "bad input is refused" with scenarios {
+test "replay refuses a takeoff in the air, a missing or bad level, and missing options"
+    with scenarios {
   with_file("cave.json", cave, () => {
     takeoff = "--x 10 --y 1 --run 0 --jump 1"
     expect run_command("replay cave.json {takeoff}") == refused("the hero can't stand at x 10, y 1")
@@ -357,7 +358,7 @@ test "a start that overlaps a hazard is refused by its name" with scenarios {
   })
 }
 
-test "so is a takeoff, by the first hazard's name as it was written" with scenarios {
+test "a takeoff on a hazard is refused by the first one's name, as it was written" with scenarios {
   hazards = [hazard(`the "scie" à eau`, 21, 0, 1, 1), hazard("spikes", 20, 0, 4, 1)]
   level = for_tall_hero(level_of([floor], hazards: hazards))
   with_level(level, () => {
@@ -386,7 +387,7 @@ test "a jump goes up through a one-way solid, and lands on it" with scenarios {
   })
 }
 
-test "it lands at once if it gets to the top just as it stops rising" with scenarios {
+test "a jump that stops rising just at the top of a one-way solid lands at once" with scenarios {
   level = for_tall_hero(level_of([floor, one_way(0, 9, 12, 1)]))
   with_level(level, () => {
     expect run_command("replay level.json --x 4 --y 0 --run 0 --jump 4") == printed("""
@@ -463,7 +464,7 @@ test "prizes that tie in the short report keep the level's order" with scenarios
   })
 }
 
-test "prizes that the hero can't have come first, as a tie, and the styles are named"
+test "the short report puts the prizes that can't be had first, and names the styles"
     with scenarios {
   prizes = [
     prize("map", 5, 0),
@@ -550,7 +551,7 @@ test "--brief refuses a bad level as check does" with scenarios {
   })
 }
 
-test "the other commands refuse --brief" with scenarios {
+test "list, route and replay refuse --brief" with scenarios {
   with_file("cave.json", cave, () => {
     command =
       each("list cave.json", "route cave.json 3", "replay cave.json --x 0 --y 0 --run 0 --jump 5")
@@ -745,7 +746,7 @@ test "a hero whose head just reaches a ceiling keeps its speed" with scenarios {
   })
 }
 
-test "it loses its speed when a ceiling cuts the move short" with scenarios {
+test "a hero loses its speed when a ceiling cuts its move short" with scenarios {
   with_level(room_with_ceiling(16), () => {
     expect run_command("replay level.json --x 0 --y 0 --run 0 --jump 5") == printed("""
       frame 0: x 0, y 0

@@ -44,7 +44,7 @@ test "a hero who misses everything falls out of the level" {
   expect not flight.has_landed
 }
 
-test "agrees with the model" (seed: u64, run: i8, strength: u8) {
+test "a replay from any foothold is the model's flight" (seed: u64, run: i8, strength: u8) {
   level = random_level(seed)
   style = Style { run: run % 7, strength: strength % 7 }
   for (x, y) in model.footholds(level) {

@@ -12,7 +12,7 @@ test "a tie goes to the shorter route, and then to the easier last link" {
   expect Routes(3, [link(0, 1, 2), link(1, 2, 5), link(1, 2, 8), link(1, 2, 6)], 0).to(2) == [0, 2]
 }
 
-test "any other tie goes to the last link that's listed first" {
+test "a tie in margins and length goes to the last link that's listed first" {
   first_legs = [link(0, 1, 5), link(0, 2, 5)]
   expect Routes(4, first_legs + [link(1, 3, 5), link(2, 3, 5)], 0).to(3) == [0, 2]
   expect Routes(4, first_legs + [link(2, 3, 5), link(1, 3, 5)], 0).to(3) == [1, 2]

@@ -24,7 +24,7 @@ test "a stepping stone is used if it makes the hardest jump easier" {
   expect survey.route_to(:ledge(2)).map(move => (move.from(), move.margin())) == [(0, 4), (1, 4)]
 }
 
-test "reaches what the model does, with the same hardest jump" (seed: u64) {
+test "a survey reaches what the model does, with the same hardest jump" (seed: u64) {
   level = random_level(seed)
   survey = Survey(Course(level))
   expected = model.best_margins(model.ways(level), model.ledge_at(level, 0, 0))

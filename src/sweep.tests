@@ -33,6 +33,10 @@ test "each takeoff ends as it does in the model" (seed: u64, run: i8, strength: 
   expect_the_models_flights(random_level(seed), Style { run: run % 7, strength: strength % 7 })
 }
 
-test "so does each in a deep shaft" (seed: u64, run: i8, strength: u8) {
+test "each takeoff in a deep shaft ends as it does in the model" (
+  seed: u64,
+  run: i8,
+  strength: u8,
+) {
   expect_the_models_flights(random_shaft(seed), Style { run: run % 7, strength: strength % 7 })
 }
