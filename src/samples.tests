@@ -37,6 +37,8 @@ pub fn for_tall_hero(level: Level, run_speeds: [Speed] = [2]) -> Level {
   Level { ..level, hero: Hero { width: 2, height: 3 }, run_speeds, jump_strengths: [4] }
 }
 
+pub const floor = solid(0, -2, 40, 2)
+
 // The gap to the island is easier than the one from there to the rock.
 pub fn islands(prizes: [Prize], hazards: [Hazard] = []) -> Level {
   solids = [solid(0, -2, 20, 2), solid(32, -2, 10, 2), solid(58, -2, 6, 2)]
