@@ -1,16 +1,15 @@
-// These tests run the real main on a simulated machine.
+// How tests run the real main on a simulated machine, and the tests of the command line and of bad
+// input. What each command prints is tested in commands/.
 import json
 import server/scenarios { CommandResult, run_command }
-import ./level { Hazard, Hero, Level, Point, Prize, Solid }
-import ./samples {
-  floor, for_tall_hero, hazard, islands, level_of, one_way, prize, random_level, solid,
-}
-import ./transcript { lines_of }
+import ./level { Level }
+import ./samples { floor, for_tall_hero, hazard, islands, level_of, prize, solid }
 
 pub const cave: [u8] = embed "../examples/cave.json"
-const cave_report: [u8] = embed "../examples/cave.txt"
 pub const forge: [u8] = embed "../examples/forge.json"
-const forge_report: [u8] = embed "../examples/forge.txt"
+
+pub const cave_styles =
+  "Jump styles considered: run -3, 0, +3 with jump 0, 5, 8, and no steering in the air."
 
 pub fn with_no_files(scene: fn()) { scenarios.run(main, autostart: false, scene) }
 
@@ -28,63 +27,18 @@ pub fn printed(text: Str, exit_code: u8 = 0) -> CommandResult {
 
 fn refused(why: Str) -> CommandResult { CommandResult { exit_code: 2, stderr: "jumps: {why}\n" } }
 
-pub const cave_styles =
-  "Jump styles considered: run -3, 0, +3 with jump 0, 5, 8, and no steering in the air."
-
-test "check prints the whole report, and exits with 1 if a prize can't be reached" with scenarios {
-  with_file("cave.json", cave, () => {
-    expect run_command("check cave.json")
-      == CommandResult { exit_code: 1, stdout: cave_report.utf8_lossy() }
-  })
-}
-
-test "check exits with 0 if every prize can be reached" with scenarios {
-  room = """
-    \{
-      "hero": \{"width": 1, "height": 1}, "gravity": 1, "run_speeds": [1], "jump_strengths": [2],
-      "start": \{"x": 0, "y": 0}, "solids": [\{"x": 0, "y": -1, "width": 9, "height": 1}],
-      "prizes": [\{"name": "door", "x": 8, "y": 0, "width": 1, "height": 1}]
-    }
-    """
+test "the help mentions --brief" with scenarios {
   with_no_files(() => {
-    expect run_command("check -", input: room) == printed("""
-      From ledge 1, the hero can reach 1 of 1 ledge and 1 of 1 prize.
-        Jump styles considered: run -1, +1 with jump 0, 2, and no steering in the air.
-
-      Reachable ledges, with the hardest jump on the best route to each:
-        ledge 1  x 0..8, y 0  start
-
-      Route to door, which needs no timing:
-        walk      touches door
-      """)
+    expect run_command(each("--help", "check --help")).stdout.contains("--brief")
   })
 }
 
-test "route shows the way to a ledge, or says which styles found none" with scenarios {
+test "list, route and replay refuse --brief" with scenarios {
   with_file("cave.json", cave, () => {
-    expect run_command("route cave.json 3") == printed("""
-      Route to ledge 3 (stump), whose hardest jump works from 19 positions:
-        run +3, jump 8  from x 45..63, y 0  19 positions  lands on ledge 3 (stump)  <- hardest
-      """)
-    expect run_command("route cave.json 2") == printed("The hero starts on ledge 2 (ground).")
-    expect run_command("route cave.json 1")
-      == printed("There's no route to ledge 1 (west wall).\n  {cave_styles}", exit_code: 1)
-  })
-}
-
-test "check and route print what the model finds, and exit by it" (seed: u64) with scenarios {
-  level = random_level(seed)
-  findings = transcript.Findings(level)
-  with_level(level, () => {
-    checked = run_command("check level.json")
-    findings.expect_report(checked.stdout)
-    expect checked.exit_code == if findings.has_every_prize() { 0 } else { 1 }
-
-    for ledge in findings.ledges {
-      routed = run_command("route level.json {ledge.number}")
-      findings.expect_route(ledge.spot(), lines_of(routed.stdout))
-      expect routed.exit_code == if findings.from_start.has(ledge.spot()) { 0 } else { 1 }
-    }
+    command =
+      each("list cave.json", "route cave.json 3", "replay cave.json --x 0 --y 0 --run 0 --jump 5")
+    expect run_command(command).exit_code == 0
+    expect run_command("{command} --brief") == refused("unknown option --brief (see --help)")
   })
 }
 
@@ -107,6 +61,24 @@ test "a start where the hero can't stand is refused" with scenarios {
   })
 }
 
+test "a start that overlaps a hazard is refused by its name" with scenarios {
+  // The hero is on the floor, in it, or above it.
+  ground = solid(0, each(-2, -1, -3), 40, 2)
+  level = for_tall_hero(level_of([ground], hazards: [hazard("spikes", 1, 2, 2, 2)]))
+  with_level(level, () => {
+    expect run_command("check level.json")
+      == refused("level.json: the hero starts on a hazard: spikes")
+  })
+}
+
+test "--brief refuses a bad level as check does" with scenarios {
+  with_level(islands([prize("key", 36, 0)], [hazard("spikes", 1, 0, 2, 1)]), () => {
+    expect run_command("check level.json --brief")
+      == refused("level.json: the hero starts on a hazard: spikes")
+    expect run_command("check none --brief") == refused("none: no such file or folder")
+  })
+}
+
 test "replay refuses a takeoff in the air, a missing or bad level, and missing options"
     with scenarios {
   with_file("cave.json", cave, () => {
@@ -119,16 +91,6 @@ test "replay refuses a takeoff in the air, a missing or bad level, and missing o
   })
 }
 
-test "a start that overlaps a hazard is refused by its name" with scenarios {
-  // The hero is on the floor, in it, or above it.
-  ground = solid(0, each(-2, -1, -3), 40, 2)
-  level = for_tall_hero(level_of([ground], hazards: [hazard("spikes", 1, 2, 2, 2)]))
-  with_level(level, () => {
-    expect run_command("check level.json")
-      == refused("level.json: the hero starts on a hazard: spikes")
-  })
-}
-
 test "a takeoff on a hazard is refused by the first one's name, as it was written" with scenarios {
   hazards = [hazard(`the "scie" à eau`, 21, 0, 1, 1), hazard("spikes", 20, 0, 4, 1)]
   level = for_tall_hero(level_of([floor], hazards: hazards))
@@ -138,35 +100,5 @@ test "a takeoff on a hazard is refused by the first one's name, as it was writte
     expect run_command("replay level.json --x 19 --y 0 --run 0 --jump 4")
       == refused("the hero can't stand at x 19, y 0, on a hazard: spikes")
     expect run_command("replay level.json --x 18 --y 0 --run 0 --jump 4").exit_code == 0
-  })
-}
-
-test "check reports on a level with both hazards and one-way solids" with scenarios {
-  with_file("forge.json", forge, () => {
-    expect run_command("check forge.json")
-      == CommandResult { exit_code: 1, stdout: forge_report.utf8_lossy() }
-  })
-}
-
-test "--brief refuses a bad level as check does" with scenarios {
-  with_level(islands([prize("key", 36, 0)], [hazard("spikes", 1, 0, 2, 1)]), () => {
-    expect run_command("check level.json --brief")
-      == refused("level.json: the hero starts on a hazard: spikes")
-    expect run_command("check none --brief") == refused("none: no such file or folder")
-  })
-}
-
-test "list, route and replay refuse --brief" with scenarios {
-  with_file("cave.json", cave, () => {
-    command =
-      each("list cave.json", "route cave.json 3", "replay cave.json --x 0 --y 0 --run 0 --jump 5")
-    expect run_command(command).exit_code == 0
-    expect run_command("{command} --brief") == refused("unknown option --brief (see --help)")
-  })
-}
-
-test "the help mentions --brief" with scenarios {
-  with_no_files(() => {
-    expect run_command(each("--help", "check --help")).stdout.contains("--brief")
   })
 }
