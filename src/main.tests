@@ -50,6 +50,14 @@ test "list and route refuse a ledge that the level doesn't have" with scenarios 
   })
 }
 
+test "a level with a misspelled field is refused" with scenarios {
+  level = level_of([floor], [prize("exit", 60, 0, 8, 16)])
+  with_file("level.json", json.encode(level).replace("prizes", "prises"), () => {
+    expect run_command("check level.json")
+      == refused("level.json: line 1: prises isn't allowed here. Did you mean prizes?")
+  })
+}
+
 test "a start where the hero can't stand is refused" with scenarios {
   with_level(level_of([solid(0, 0, 5, 1)]), () => {
     expect run_command("check level.json") == refused("level.json: the hero starts inside a solid")

@@ -37,12 +37,27 @@ pub fn for_tall_hero(level: Level, run_speeds: [Speed] = [2]) -> Level {
   Level { ..level, hero: Hero { width: 2, height: 3 }, run_speeds, jump_strengths: [4] }
 }
 
+// The same level for a hero who is 8 wide and 12 high, with 5 jump styles.
+pub fn for_sprite_hero(level: Level) -> Level {
+  Level { ..level, hero: Hero { width: 8, height: 12 }, run_speeds: [0, 3], jump_strengths: [5] }
+}
+
 pub const floor = solid(0, -2, 40, 2)
 
 // The gap to the island is easier than the one from there to the rock.
 pub fn islands(prizes: [Prize], hazards: [Hazard] = []) -> Level {
   solids = [solid(0, -2, 20, 2), solid(32, -2, 10, 2), solid(58, -2, 6, 2)]
   for_tall_hero(level_of(solids, prizes, hazards), run_speeds: [0, 2])
+}
+
+// A ledge that faces a tall wall of tiles. Down the wall are a coin, a plank, a gem and thorns.
+pub fn cliff_face() -> Level {
+  solids = [Solid { ..solid(0, -10, 40, 10), name: "top" }]
+    + List.filled_by(7, at => solid(90, -600 + 100 * at, 16, 100))
+    + [Solid { ..one_way(80, -400, 10, 4), name: "plank" }]
+    + [Solid { ..solid(0, -610, 106, 10), name: "bottom" }]
+  prizes = [prize("coin", 86, -200, 4, 4), prize("gem", 86, -550, 4, 4)]
+  for_sprite_hero(level_of(solids, prizes, [hazard("thorns", 86, -580, 4, 4)]))
 }
 
 // A small, crowded level that fits in x -30..30 and y -15..25, with a floor under its start.

@@ -1,4 +1,4 @@
-import ./level { Hero, Level, Prize }
+import ./level { Hero, Level }
 import ./model { Spot }
 import ./samples { level_of, prize, random_level, solid }
 

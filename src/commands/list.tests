@@ -2,7 +2,9 @@
 import server/scenarios { run_command }
 import /src/level { Solid }
 import /src/main { cave, cave_styles, forge, printed, with_file, with_level }
-import /src/samples { floor, for_tall_hero, hazard, level_of, one_way, prize, random_level, solid }
+import /src/samples {
+  cliff_face, floor, for_tall_hero, hazard, level_of, one_way, prize, random_level, solid,
+}
 import /src/transcript { lines_of }
 
 // The word that follows the last `marker` in some output, without its punctuation.
@@ -117,6 +119,31 @@ test "the hero walks through a one-way hill, whose top joins an ordinary one" wi
         run +2, jump 0  from x 20..21, y 6  no timing   lands on ledge 1
         run -2, jump 0  from x 9..10, y 6   no timing   lands on ledge 1
         run -2, jump 4  from x 21, y 6      1 position  lands on ledge 1
+      """)
+  })
+}
+
+test "a slide down a wall of tiles ends on a plank, above the gem and the thorns" with scenarios {
+  with_level(cliff_face(), () => {
+    expect run_command("list level.json") == printed("""
+      Jump styles considered: run -3, 0, +3 with jump 0, 5, and no steering in the air.
+
+      From ledge 1 (bottom), x -7..82, y -600:
+        no jump in these styles leads anywhere else
+
+      From ledge 2 (top), x -7..39, y 0:
+        run +3, jump 0  from x 37..39, y 0  no timing     lands on ledge 3 (plank)
+        run +3, jump 5  from x 7..39, y 0   33 positions  lands on ledge 3 (plank)
+        run +3, jump 0  from x 37..39, y 0  no timing     touches coin, and lands
+        run +3, jump 5  from x 7..39, y 0   33 positions  touches coin, and lands
+
+      From ledge 3 (plank), x 73..82, y -396:
+        run -3, jump 0  from x 73..75, y -396  no timing    lands on ledge 1 (bottom)
+        run -3, jump 5  from x 74..82, y -396  9 positions  lands on ledge 1 (bottom)
+
+      From ledge 4, x 83..105, y 100:
+        run -3, jump 5  from x 83..102, y 100  20 positions  lands on ledge 2 (top)
+        run -3, jump 0  from x 83..84, y 100   2 positions   lands on ledge 2 (top)
       """)
   })
 }

@@ -1,7 +1,7 @@
 // What the route command prints.
 import server/scenarios { run_command }
 import /src/main { cave, cave_styles, printed, with_file, with_level }
-import /src/samples { random_level }
+import /src/samples { cliff_face, random_level }
 import /src/transcript { lines_of }
 
 test "route shows the way to a ledge, or says which styles found none" with scenarios {
@@ -13,6 +13,18 @@ test "route shows the way to a ledge, or says which styles found none" with scen
     expect run_command("route cave.json 2") == printed("The hero starts on ledge 2 (ground).")
     expect run_command("route cave.json 1")
       == printed("There's no route to ledge 1 (west wall).\n  {cave_styles}", exit_code: 1)
+  })
+}
+
+test "there's no route to the top of a wall that the hero can only slide down" with scenarios {
+  with_level(cliff_face(), () => {
+    expect run_command("route level.json 4") == printed(
+      """
+        There's no route to ledge 4.
+          Jump styles considered: run -3, 0, +3 with jump 0, 5, and no steering in the air.
+        """,
+      exit_code: 1,
+    )
   })
 }
 
