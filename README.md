@@ -100,4 +100,4 @@ All of this is about the physics above, which src/rules.stet states one unit at 
 - That a printed row replays as printed, and that the short report and the full one agree on each prize and on the exit code.
 - Which of two equally forgiving routes is shown, and that each part of a route, from the start, is the best route to where it ends.
 
-Reading a level, the names of ledges, the order of `list`'s rows and the messages for bad input, with the hazard that they name, are tested by examples. test/size.sh runs large levels and the largest numbers, and test/lost_output.sh a full disk. No speed is proved: test/tall.sh limits the time for towers and chutes, and src/speed.tests the work for random deep shafts and for flights through many prizes.
+Reading a level, the names of ledges, the order of `list`'s rows and the messages for bad input, with the hazard that they name, are tested by examples. test/large_levels.sh runs large levels and the largest numbers, and test/lost_output.sh a full disk. No speed is proved: test/large_levels.sh limits the time for towers and chutes, and src/speed.tests the work for random deep shafts and for flights through many prizes.
