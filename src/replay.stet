@@ -36,7 +36,6 @@ pub fn replay<E>(
   y: Int,
   on_frame: fn(Int, Body, [Size]) fails E,
 ) -> Ending {
-  require not physics.is_blocked(world, x, y)
   proved require not rules.is_inside(world.walls.areas, x, y)
   claim if succeeds {
     rules.lasts(world, style, x, y, result.frames)
