@@ -16,10 +16,11 @@ pub spec fn are_all(world: World, ledges: [Area]) -> Bool {
         any ledge in ledges { ledge.has(x, y) }
       }
     })
-    and are_apart(ledges)
+    and are_disjoint(ledges)
 }
 
-pub spec fn are_apart(areas: [Area]) -> Bool {
+// Whether no position is in two of these areas.
+pub spec fn are_disjoint(areas: [Area]) -> Bool {
   every late in 0..areas.size {
     every early in 0..late { not areas[early].overlaps(areas[late]) }
   }
@@ -42,7 +43,7 @@ pub fn find_all(world: World) -> Index {
     }
 
     // No place on the rows so far is on two ledges, and none is left out.
-    invariant are_apart(ledges)
+    invariant are_disjoint(ledges)
     invariant every row in rows[..at] { is_filled(world, row, row.right + 1, ledges) }
 
     ledges.append(open_parts(world, surface))
@@ -85,7 +86,7 @@ fn open_parts(world: World, row: Area) -> List<Area> {
   proved require row.bottom == row.top
   claim every part in result { is_open_part(world, row, part) }
   claim is_filled(world, row, row.right + 1, result)
-  claim are_apart(result)
+  claim are_disjoint(result)
 
   var parts = List<Area>(), left = row.left
   covers = covers_of(world, row)

@@ -147,7 +147,7 @@ fn join(stretches: [Stretch]) -> List<Takeoffs> {
   proof is_in_order(stretches)
   var intervals = List<Takeoffs>(), latest = Map<Goal, Size>()
   for at, stretch in stretches {
-    invariant are_apart(intervals) and is_latest(intervals, latest)
+    invariant have_gaps(intervals) and is_latest(intervals, latest)
     invariant every interval in intervals {
       at > 0
         and stretches[0].first <= interval.first <= stretches[at - 1].first
@@ -160,7 +160,7 @@ fn join(stretches: [Stretch]) -> List<Takeoffs> {
 
     for done, goal in stretch.goals {
       // The intervals cover just the earlier stretches, and this one for the goals so far.
-      invariant are_apart(intervals) and is_latest(intervals, latest)
+      invariant have_gaps(intervals) and is_latest(intervals, latest)
       invariant every interval in intervals {
         stretches[0].first <= interval.first <= stretch.first and interval.last <= stretch.last
       }
@@ -181,12 +181,12 @@ fn join(stretches: [Stretch]) -> List<Takeoffs> {
 // Extends a goal's latest interval, or begins another if there's a gap. A fall may pass thousands
 // of prizes, so `latest` has the id of that interval for each goal, to save a search.
 fn add(edit intervals: List<Takeoffs>, edit latest: Map<Goal, Size>, next: Takeoffs) {
-  proved require are_apart(intervals) and is_latest(intervals, latest) and next.first <= next.last
+  proved require have_gaps(intervals) and is_latest(intervals, latest) and next.first <= next.last
   proved require every interval in intervals {
     interval.first <= next.first and interval.last <= next.last
   }
 
-  claim are_apart(intervals) and is_latest(intervals, latest)
+  claim have_gaps(intervals) and is_latest(intervals, latest)
   claim every interval in intervals { interval.first <= next.first and interval.last <= next.last }
   claim every x: Int, goal: Goal {
     is_covered(intervals, x, goal)

@@ -69,7 +69,7 @@ spec fn is_covered(intervals: [Takeoffs], x: Int, goal: Goal) -> Bool {
 }
 
 // Whether each goal's intervals go from left to right, with gaps between them.
-spec fn are_apart(intervals: [Takeoffs]) -> Bool {
+spec fn have_gaps(intervals: [Takeoffs]) -> Bool {
   every late in 0..intervals.size {
     intervals[late].first <= intervals[late].last and every early in 0..late {
       intervals[early].goal != intervals[late].goal
