@@ -173,15 +173,6 @@ pub proof fn jumps_are_safe(course: Course, jump: Jump, x: Int, frames: Int) {
     }
   }
 
-  prove every other: Int {
-    if rules.lasts(course.world, jump.style, x, y, frames)
-        and rules.lasts(course.world, jump.style, x, y, other) {
-      other == frames
-    }
-  } by {
-    takeoffs.stays_over(course.world, jump.style, x, y, other, frames - 1)
-    takeoffs.stays_over(course.world, jump.style, x, y, frames, other - 1)
-  }
-
+  rules.has_one_length(course.world, jump.style, x, y, frames)
   survivors_touch_no_hazard(course.world, jump.style, x, y, frames)
 }

@@ -1,4 +1,6 @@
 // The rules of motion, one unit at a time. Nothing here runs: the code is proved to agree with it.
+part rules_proof
+
 import ./area { Area }
 import ./style { Style }
 import ./world { World }

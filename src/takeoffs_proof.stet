@@ -27,18 +27,7 @@ proof fn achieves_what_its_bundle_does(
     achieves(world, ledges, style, x, y, goal) == is_goal_of(bundle, ledges, goal)
   }
 
-  prove every frames: Int {
-    if rules.lasts(world, style, x, y, frames) { frames == bundle.frames }
-  } by {
-    stays_over(world, style, x, y, frames, bundle.frames - 1)
-    stays_over(world, style, x, y, bundle.frames, frames - 1)
-  }
-}
-
-pub proof fn stays_over(world: World, style: Style, x: Int, y: Int, early: Int, late: Int) {
-  claim if early <= late and rules.is_airborne(world, style, x, y, late) {
-    rules.is_airborne(world, style, x, y, early)
-  }
+  rules.has_one_length(world, style, x, y, bundle.frames)
 }
 
 // Whether each stretch begins where the one before it ends.
