@@ -14,14 +14,27 @@ pub table Side | step: Int {
 // A fall from rest goes this many times the gravity in 16 frames. A shorter lane wouldn't pay.
 const min_fall = 120
 
+pub spec fn is_lane(
+  area: Area,
+  side: Side,
+  walls: Index,
+  one_way_tops: Index,
+  hazards: Index,
+) -> Bool {
+  is_along(area, side, walls.areas)
+    and is_open(area, walls.areas)
+    and is_open(area, one_way_tops.areas)
+    and is_open(area, hazards.areas)
+}
+
 // Whether an area is a column that has a wall all down one side.
-pub spec fn is_along(column: Area, side: Side, walls: [Area]) -> Bool {
+spec fn is_along(column: Area, side: Side, walls: [Area]) -> Bool {
   column.left == column.right and every y in column.bottom..=column.top {
     any wall in walls { wall.has(column.left + side.step, y) }
   }
 }
 
-pub spec fn is_open(column: Area, obstacles: [Area]) -> Bool {
+spec fn is_open(column: Area, obstacles: [Area]) -> Bool {
   every obstacle in obstacles { not obstacle.overlaps(column) }
 }
 
@@ -32,12 +45,7 @@ pub fn find_all(
   hazards: Index,
   gravity: Positive,
 ) -> Index {
-  claim every lane in result.areas {
-    is_along(lane, side, walls.areas)
-      and is_open(lane, walls.areas)
-      and is_open(lane, one_way_tops.areas)
-      and is_open(lane, hazards.areas)
-  }
+  claim every lane in result.areas { is_lane(lane, side, walls, one_way_tops, hazards) }
 
   min_height = min_fall * gravity
   var lanes = List<Area>()

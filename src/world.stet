@@ -2,7 +2,7 @@
 // positions at which the hero would overlap it, so that the hero can be treated as a point.
 import ./area { Area }
 import ./index { Index }
-import ./lanes { Side, is_along, is_open }
+import ./lanes { Side }
 import ./level { Hero, Level, Positive, Solid }
 
 // Walls are the ordinary solids, floors and ceilings included. Of a one-way solid, all that matters
@@ -25,10 +25,7 @@ pub type World {
   claim every lane in @right_lanes.areas { @is_lane(lane, :right) }
 
 pub spec fn World.is_lane(self, area: Area, side: Side) -> Bool {
-  is_along(area, side, @walls.areas)
-    and is_open(area, @walls.areas)
-    and is_open(area, @one_way_tops.areas)
-    and is_open(area, @hazards.areas)
+  lanes.is_lane(area, side, @walls, @one_way_tops, @hazards)
 }
 
 // Whether this is the world of that level.
