@@ -53,6 +53,15 @@ pub inline fn Index.overlapping(self, query: Area) -> List<Size> {
   ids
 }
 
+// Returns those areas themselves.
+pub fn Index.areas_overlapping(self, query: Area) -> List<Area> {
+  claim every area: Area {
+    result.has(area) == (@areas.has(area) and area.overlaps(query))
+  }
+
+  @overlapping(query).map(id => @areas[id])
+}
+
 fn build(take entries: List<Entry>) -> Tree {
   claim is_bounded(result)
   claim every entry: Entry { holds(result, entry) == (old entries).has(entry) }

@@ -51,7 +51,9 @@ pub fn find_all(
   var lanes = List<Area>()
   for column in columns_along(side, walls.areas) {
     if column.height() < min_height { continue }
-    obstacles = found_in(walls, column) + found_in(one_way_tops, column) + found_in(hazards, column)
+    obstacles = walls.areas_overlapping(column)
+      + one_way_tops.areas_overlapping(column)
+      + hazards.areas_overlapping(column)
     lanes.append(open_parts(column, obstacles).filter(part => part.height() >= min_height))
   }
 
@@ -80,14 +82,6 @@ fn columns_along(side: Side, walls: [Area]) -> List<Area> {
   }
 
   joined
-}
-
-fn found_in(index: Index, column: Area) -> List<Area> {
-  claim every area: Area {
-    result.has(area) == (index.areas.has(area) and area.overlaps(column))
-  }
-
-  index.overlapping(column).map(id => index.areas[id])
 }
 
 // The parts of a column that are between the obstacles in it.

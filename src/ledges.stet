@@ -119,7 +119,6 @@ fn covers_of(world: World, row: Area) -> List<Area> {
     every early in 0..late { result[early].left <= result[late].left }
   }
 
-  walls = world.walls.overlapping(row).map(id => world.walls.areas[id])
-  hazards = world.hazards.overlapping(row).map(id => world.hazards.areas[id])
-  (walls + hazards).sorted_by(cover => cover.left)
+  covers = world.walls.areas_overlapping(row) + world.hazards.areas_overlapping(row)
+  covers.sorted_by(cover => cover.left)
 }
