@@ -5,6 +5,7 @@ part ledges_proof
 
 import ./area { Area }
 import ./index { Index }
+import ./rows
 import ./rules
 import ./world { World }
 
@@ -35,90 +36,35 @@ pub fn find_all(world: World) -> Index {
   }
 
   var ledges = List<Area>()
-  rows = surfaces(world.walls.areas.map(wall => wall.row_above()) + world.one_way_tops.areas)
-  for at, surface in rows {
+  surfaces = rows.join(world.walls.areas.map(wall => wall.row_above()) + world.one_way_tops.areas)
+  for at, surface in surfaces {
     invariant every ledge in ledges { rules.is_ledge(world, ledge) }
     invariant every ledge in ledges {
-      any row in rows[..at] { row.contains(ledge) }
+      any done in surfaces[..at] { done.contains(ledge) }
     }
 
-    // No place on the rows so far is on two ledges, and none is left out.
+    // No place on the surfaces so far is on two ledges, and none is left out.
     invariant are_disjoint(ledges)
-    invariant every row in rows[..at] { is_filled(world, row, row.right + 1, ledges) }
+    invariant every done in surfaces[..at] { is_filled(world, done, ledges) }
 
-    ledges.append(open_parts(world, surface))
+    ledges.append(ledges_along(world, surface))
   }
 
   ledges.sort_by(ledge => (ledge.left, ledge.bottom))
   Index(ledges)
 }
 
-// The rows on top of the solids, joined where they meet.
-fn surfaces(tops: [Area]) -> List<Area> {
-  proved require every top in tops { top.bottom == top.top }
-  claim every row in result { is_made_of(tops, row) }
-  claim every top in tops { is_in_a_row(top, result) }
-  claim are_in_order(result)
-
-  var joined = List<Area>()
-  sorted = tops.sorted_by(row => (row.top, row.left))
-  for at, row in sorted {
-    // No top is lost, and only the last row can still grow.
-    invariant every done in sorted[..at] { is_in_a_row(done, joined) }
-    invariant if joined.last() is some(last) {
-      every next in sorted[at..] {
-        last.top < next.top or last.top == next.top and last.left <= next.left
-      }
-    }
-
-    if edit joined.last() is some(last) and last.top == row.top and row.left <= last.right + 1 {
-      last = last.hull(row)
-    } else {
-      joined.push(row)
-    }
-  }
-
-  joined
-}
-
-// The parts of a row that no wall or hazard covers.
-fn open_parts(world: World, row: Area) -> List<Area> {
-  proved require row.bottom == row.top
-  claim every part in result { is_open_part(world, row, part) }
-  claim is_filled(world, row, row.right + 1, result)
+// The parts of a surface that no wall or hazard covers.
+fn ledges_along(world: World, surface: Area) -> List<Area> {
+  proved require surface.bottom == surface.top
+  claim every part in result { is_clear_part(world, surface, part) }
+  claim is_filled(world, surface, result)
   claim are_disjoint(result)
 
-  var parts = List<Area>(), left = row.left
-  covers = covers_of(world, row)
-
-  for at, cover in covers {
-    invariant left == row.left or left > row.left and not rules.is_clear(world, left - 1, row.top)
-    invariant every done in covers[..at] { done.right < left }
-    invariant every part in parts { is_open_part(world, row, part) and part.right < left }
-
-    // All of the row before `left` is accounted for.
-    invariant is_filled(world, row, left, parts)
-
-    if left < cover.left { parts.push(Area { ..row, left, right: cover.left - 1 }) }
-    left = max(left, cover.right + 1)
+  covers = world.walls.areas_overlapping(surface) + world.hazards.areas_overlapping(surface)
+  prove every x in surface.left..=surface.right {
+    rules.is_clear(world, x, surface.top) != rules.is_inside(covers, x, surface.top)
   }
 
-  if left <= row.right { parts.push(Area { ..row, left }) }
-  parts
-}
-
-// The walls and hazards that overlap a row, by their left ends.
-fn covers_of(world: World, row: Area) -> List<Area> {
-  proved require row.bottom == row.top
-  claim every cover in result { cover.overlaps(row) }
-  claim every x in row.left..=row.right {
-    rules.is_clear(world, x, row.top) != rules.is_inside(result, x, row.top)
-  }
-
-  claim every late in 0..result.size {
-    every early in 0..late { result[early].left <= result[late].left }
-  }
-
-  covers = world.walls.areas_overlapping(row) + world.hazards.areas_overlapping(row)
-  covers.sorted_by(cover => cover.left)
+  rows.open_parts(surface, covers)
 }
