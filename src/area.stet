@@ -15,6 +15,11 @@ pub fn Area.at(x: Int, y: Int) -> Area { Area { left: x, right: x, bottom: y, to
 
 pub fn Area.row_above(self) -> Area { Area { ..self, bottom: @top + 1, top: @top + 1 } }
 
+// The same area with x and y swapped, which makes a column a row and a row a column.
+pub fn Area.transposed(self) -> Area {
+  Area { left: @bottom, right: @top, bottom: @left, top: @right }
+}
+
 pub fn Area.width(self) -> Int { @right - @left + 1 }
 
 pub fn Area.height(self) -> Int { @top - @bottom + 1 }

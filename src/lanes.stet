@@ -4,6 +4,7 @@
 import ./area { Area }
 import ./index { Index }
 import ./level { Positive }
+import ./rows
 
 // Which side of the hero the wall is on.
 pub table Side | step: Int {
@@ -54,7 +55,7 @@ pub fn find_all(
     obstacles = walls.areas_overlapping(column)
       + one_way_tops.areas_overlapping(column)
       + hazards.areas_overlapping(column)
-    lanes.append(open_parts(column, obstacles).filter(part => part.height() >= min_height))
+    lanes.append(cut_column(column, obstacles).filter(part => part.height() >= min_height))
   }
 
   Index(lanes)
@@ -64,44 +65,20 @@ pub fn find_all(
 fn columns_along(side: Side, walls: [Area]) -> List<Area> {
   claim every column in result { is_along(column, side, walls) }
 
-  var columns = walls.map(wall => {
+  faces = walls.map(wall => {
     x = if side is :left { wall.right + 1 } else { wall.left - 1 }
-    Area { ..wall, left: x, right: x }
+    Area { ..wall, left: x, right: x }.transposed()
   })
 
-  // The sorts are stable, so this is by x and then upward.
-  columns.sort_by_int(column => column.bottom)
-  columns.sort_by_int(column => column.left)
-  var joined = List<Area>()
-  for column in columns {
-    if edit joined.last() is some(last) and column.overlaps(Area { ..last, top: last.top + 1 }) {
-      last = last.hull(column)
-    } else {
-      joined.push(column)
-    }
-  }
-
-  joined
+  rows.join(faces).map(row => row.transposed())
 }
 
 // The parts of a column that are between the obstacles in it.
-fn open_parts(column: Area, take obstacles: List<Area>) -> List<Area> {
+fn cut_column(column: Area, obstacles: [Area]) -> List<Area> {
+  proved require column.left == column.right
   proved require every obstacle in obstacles { obstacle.overlaps(column) }
-  claim every part in result { column.contains(part) and is_open(part, old obstacles) }
+  claim every part in result { column.contains(part) and is_open(part, obstacles) }
 
-  obstacles.sort_by_int(obstacle => obstacle.bottom)
-  var parts = List<Area>(), bottom = column.bottom
-  for at, obstacle in obstacles {
-    invariant bottom >= column.bottom and every done in obstacles[..at] { done.top < bottom }
-    invariant every part in parts { column.contains(part) and is_open(part, obstacles) }
-
-    if bottom < obstacle.bottom {
-      parts.push(Area { ..column, bottom, top: obstacle.bottom - 1 })
-    }
-
-    bottom = max(bottom, obstacle.top + 1)
-  }
-
-  if bottom <= column.top { parts.push(Area { ..column, bottom }) }
-  parts
+  parts = rows.open_parts(column.transposed(), obstacles.map(obstacle => obstacle.transposed()))
+  parts.map(part => part.transposed())
 }

@@ -1,5 +1,5 @@
 // A row is an area that's one position high. Ledges and lanes are both found by joining the rows
-// that meet, and then cutting them at obstacles.
+// that meet, and then cutting them at obstacles. A lane is a column, so it's transposed first.
 import ./area { Area }
 
 // Whether each position of a row is in one of the pieces.
