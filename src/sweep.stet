@@ -13,7 +13,7 @@ part sweep_proof
 
 import ./area { Area }
 import ./index { Index }
-import ./physics { Body }
+import ./physics { Body, Fate }
 import ./rules { State }
 import ./style { Style }
 import ./world { World }
@@ -97,14 +97,15 @@ data Trace {
   prizes: Set<Size>,
 }
 
+fn Trace.slack(self) -> Int { @last - @first }
+
 // The same trace, for just the takeoff at x and at most `slack` more.
 fn Trace.part_from(self, x: Int, slack: Int) -> Trace {
   body = Body { ..@body, x: @body.x + (x - @first) }
   Trace { ..self, first: x, last: min(@last, x + slack), body }
 }
 
-// Traces the first flight to its end. Before a frame that parts it from some of the others, the
-// trace is added to `forks`, for those to go on from.
+// Traces the first flight to its end, with those that stay copies of it.
 fn trace_bundle(world: World, style: Style, take start: Trace, edit forks: List<Trace>) -> Bundle {
   proved require start.is_true(world, style)
   claim result.first == (old start).first and result.first <= result.last <= (old start).last
@@ -118,51 +119,67 @@ fn trace_bundle(world: World, style: Style, take start: Trace, edit forks: List<
   }
 
   var trace = start
-  x = trace.first
   loop {
-    invariant trace.first == x and trace.last <= (old start).last and trace.y == (old start).y
-    invariant trace.is_true(world, style)
+    invariant trace.first == (old start).first and trace.last <= (old start).last
+    invariant trace.y == (old start).y and trace.is_true(world, style)
 
-    body = trace.body
-    if not trace.has_merged and trace.last > x {
-      var slack = narrow(world.walls, body, style.run, trace.last - x)
-      slack = narrow(world.one_way_tops, body, style.run, slack)
-      slack = narrow(world.prizes, body, style.run, slack)
-      slack = narrow(world.hazards, body, style.run, slack)
-      if x + slack < trace.last { forks.push(trace) }
-      trace.last = x + slack
-      prove every takeoff in x..=trace.last {
-        moves_alike(world, style.run, body.state(), takeoff - x)
-      } by {
-        copies_move_alike(world, style.run, body.state(), slack, takeoff - x)
-      }
-    }
-
-    next = physics.advance(world, body, style.run)
-    is_stopped = next.x != body.x + style.run
-    trace.frames += 1
-    trace.body = next
-    trace.has_merged = trace.has_merged or is_stopped
-    trace.prizes.extend(physics.prizes_touched(world, body, next))
-    if physics.fate_of(world, next) is some(fate) {
-      right = if trace.has_merged { next.x } else { next.x + (trace.last - x) }
-      landing = if fate is :landed {
-        some(Area.between(next.x, next.y, right, next.y))
-      } else {
-        none
-      }
-
-      return Bundle {
-        first: x,
-        last: trace.last,
-        frames: trace.frames,
-        landing,
-        prizes: trace.prizes,
-      }
-    }
-
-    if is_stopped and next.rise < 0 { trace.fall_down_lane(world, style) }
+    trace.narrow(world, style, edit forks)
+    is_stopped = trace.play_frame(world, style)
+    if physics.fate_of(world, trace.body) is some(fate) { return trace.into_bundle(fate) }
+    if is_stopped and trace.body.rise < 0 { trace.fall_down_lane(world, style) }
   }
+}
+
+// Keeps just the flights that are still copies of the first after the next frame. If that leaves
+// some out, the trace is first added to `forks`, for those to go on from.
+inline fn Trace.narrow(edit self, world: World, style: Style, edit forks: List<Trace>) {
+  proved require @is_true(world, style)
+  claim identical(self, Trace { ..old self, last: @last }) and @first <= @last <= old @last
+  claim @is_narrow_enough(world, style)
+  claim every fork in forks {
+    (old forks).has(fork) or fork.is_fork(world, style, @first, old @last, @y)
+  }
+
+  if @has_merged or @slack() == 0 { return }
+  var slack = slack_among(world.walls, @body, style.run, @slack())
+  slack = slack_among(world.one_way_tops, @body, style.run, slack)
+  slack = slack_among(world.prizes, @body, style.run, slack)
+  slack = slack_among(world.hazards, @body, style.run, slack)
+  if slack < @slack() { forks.push(self) }
+  @last = @first + slack
+  prove every takeoff in @first..=@last {
+    moves_alike(world, style.run, @body.state(), takeoff - @first)
+  } by {
+    copies_move_alike(world, style.run, @body.state(), slack, takeoff - @first)
+  }
+}
+
+// Returns whether the hero was stopped on its way sideways, which merges the flights.
+inline fn Trace.play_frame(edit self, world: World, style: Style) -> Bool {
+  proved require @is_true(world, style) and @is_narrow_enough(world, style)
+  claim @is_true_to_last_frame(world, style)
+  claim (@first, @last, @y) == (old @first, old @last, old @y)
+  claim if result { @has_merged and style.run != 0 }
+
+  next = physics.advance(world, @body, style.run)
+  is_stopped = next.x != @body.x + style.run
+  @prizes.extend(physics.prizes_touched(world, @body, next))
+  @frames += 1
+  @body = next
+  @has_merged = @has_merged or is_stopped
+  is_stopped
+}
+
+// The bundle of a trace whose flights have just ended.
+fn Trace.into_bundle(take self, fate: Fate) -> Bundle {
+  right = if @has_merged { @body.x } else { @body.x + @slack() }
+  landing = if fate is :landed {
+    some(Area.between(@body.x, @body.y, right, @body.y))
+  } else {
+    none
+  }
+
+  Bundle { first: @first, last: @last, frames: @frames, landing, prizes: take @prizes }
 }
 
 // If the hero is in a lane, and running at its wall, plays the frames that end above its bottom.
@@ -199,8 +216,9 @@ fn Trace.fall_down_lane(edit self, world: World, style: Style) {
   }
 }
 
-// Narrows the slack until none of these areas has an edge between the copies in the next frame.
-fn narrow(index: Index, body: Body, run: Int, slack: Int) -> Int {
+// How much of the slack is left if none of these areas may have an edge between the copies in the
+// next frame.
+inline fn slack_among(index: Index, body: Body, run: Int, slack: Int) -> Int {
   proved require slack >= 0
   claim 0 <= result <= slack
   claim all_treat_alike(index.areas, body.state(), run, result)

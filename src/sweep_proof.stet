@@ -9,17 +9,47 @@ spec fn Trace.is_true(self, world: World, style: Style) -> Bool {
   @frames >= 0
     and @first <= @last
     and not rules.is_inside(world.walls.areas, @body.x, @body.y)
-    and (every id in @prizes { id < world.prizes.areas.size })
-    and (every takeoff in @first..=@last {
-      rules.is_airborne(world, style, takeoff, @y, @frames)
-        and rules.state_after(world, style, takeoff, @y, @frames)
-          == shifted(@body.state(), if @has_merged { 0 } else { takeoff - @first })
-    })
+    and @has_true_prizes(world, style)
     and every takeoff in @first..=@last {
-      every id, prize in world.prizes.areas {
-        @prizes.has(id) == rules.touches(world, style, takeoff, @y, @frames, prize)
-      }
+      rules.is_airborne(world, style, takeoff, @y, @frames)
+        and rules.state_after(world, style, takeoff, @y, @frames) == @state_of(takeoff)
     }
+}
+
+// The same, just after a frame that may have ended the flights. If they died in it, it doesn't
+// matter where.
+spec fn Trace.is_true_to_last_frame(self, world: World, style: Style) -> Bool {
+  is_dead = rules.is_deadly(world, @body.x, @body.y)
+  @frames > 0
+    and @first <= @last
+    and not rules.is_inside(world.walls.areas, @body.x, @body.y)
+    and @has_true_prizes(world, style)
+    and every takeoff in @first..=@last {
+      end = rules.state_after(world, style, takeoff, @y, @frames)
+      rules.is_airborne(world, style, takeoff, @y, @frames - 1)
+        and (is_dead or end == @state_of(takeoff))
+        and rules.is_deadly(world, end.x, end.y) == is_dead
+        and rules.has_landed(world, end) == rules.has_landed(world, @body.state())
+    }
+}
+
+spec fn Trace.state_of(self, takeoff: Int) -> State {
+  shifted(@body.state(), if @has_merged { 0 } else { takeoff - @first })
+}
+
+spec fn Trace.has_true_prizes(self, world: World, style: Style) -> Bool {
+  (every id in @prizes { id < world.prizes.areas.size }) and every takeoff in @first..=@last {
+    every id, prize in world.prizes.areas {
+      @prizes.has(id) == rules.touches(world, style, takeoff, @y, @frames, prize)
+    }
+  }
+}
+
+// Whether the flights all make the same move in the next frame.
+spec fn Trace.is_narrow_enough(self, world: World, style: Style) -> Bool {
+  @has_merged or every takeoff in @first..=@last {
+    moves_alike(world, style.run, @body.state(), takeoff - @first)
+  }
 }
 
 // Whether the takeoffs from x on, at height y, may go on from a trace, as far as it has them.
