@@ -7,8 +7,9 @@
 // A hazard that kills it kills them all in the same frame.
 //
 // Takeoffs that meet a wall in different frames are in different bundles, so a wall makes many.
-// They share the frames before it, since each goes on from where it parted from the last. Their
-// frames down it are played in a lane, where they cost next to nothing.
+// They share the frames before it: a trace is saved as a checkpoint just before it's narrowed, and
+// the takeoffs that it then leaves out go on from there. Their frames down the wall are played in a
+// lane, where they cost next to nothing.
 part sweep_proof
 
 import ./area { Area }
@@ -55,35 +56,45 @@ pub fn sweep(world: World, style: Style, ledge: Area) -> List<Bundle> {
       and every x in bundle.first..=bundle.last { bundle.describes(world, style, x, ledge.top) }
   }
 
-  body = Body { x: ledge.left, y: ledge.top, rise: style.strength }
-  takeoff = Trace {
-    first: ledge.left,
-    last: ledge.right,
-    y: ledge.top,
-    frames: 0,
-    body,
-    has_merged: false,
-    prizes: Set(),
-  }
-
-  // A bundle looks at every wall within its slack, so it starts with little more slack than recent
-  // ones had. With all the rest of the ledge, a floor made of tiles would take quadratic time.
-  var bundles = List<Bundle>(), x = ledge.left, lookahead = ledge.right - ledge.left
-  var forks = List<Trace>()
+  start = Trace.at_takeoff(ledge, style)
+  var bundles = List<Bundle>(), checkpoints = List<Trace>(), x = ledge.left, slack = start.slack()
   while x <= ledge.right {
-    invariant every fork in forks { fork.is_fork(world, style, x, ledge.right, ledge.top) }
+    // The bundles so far go from the ledge's left end to just before x.
+    invariant (bundles.first()?.first else x) == ledge.left and ledge.left <= x <= ledge.right + 1
+    invariant if bundles.last() is some(previous) { previous.last == x - 1 }
+    invariant every checkpoint in checkpoints {
+      checkpoint.can_resume(world, style, x, ledge.right, ledge.top)
+    }
 
-    while forks.last() is some(fork) and fork.last < x { _ = forks.pop() }
-    latest = forks.last() else takeoff
-    trace = latest.part_from(x, lookahead)
+    drop_passed(edit checkpoints, x)
+    latest = checkpoints.last() else start
+    trace = latest.part_from(x, slack)
     proof holds_for_a_part(world, style, latest, trace)
-    bundle = trace_bundle(world, style, trace, edit forks)
-    lookahead = max(16 * (bundle.last - x + 1), lookahead / 2)
+    bundle = trace_bundle(world, style, trace, edit checkpoints)
+    slack = next_slack(slack, bundle)
     x = bundle.last + 1
     bundles.push(bundle)
   }
 
   bundles
+}
+
+// Each checkpoint is part of the one before it, so those that end before x are the last ones.
+fn drop_passed(edit checkpoints: List<Trace>, x: Int) {
+  claim every checkpoint in checkpoints { (old checkpoints).has(checkpoint) }
+  claim if checkpoints.last() is some(latest) { x <= latest.last }
+
+  while checkpoints.last() is some(latest) and latest.last < x { _ = checkpoints.pop() }
+}
+
+// The slack that the next bundle starts with, which only changes how fast the search is.
+//
+// A frame looks at every wall within the slack, so with all the rest of the ledge, a floor of tiles
+// would take quadratic time. But a checkpoint only serves the takeoffs within it, so it's made wide
+// enough for 16 bundles like the last. Enough for 4 costs up to a quarter more work. It shrinks by
+// half at most, so that one narrow bundle among wide ones doesn't cut the next ones short.
+fn next_slack(slack: Int, bundle: Bundle) -> Int {
+  max(16 * (bundle.last - bundle.first + 1), slack / 2)
 }
 
 // The flights from first..=last, at height y, after some frames in which they've been copies.
@@ -97,6 +108,18 @@ data Trace {
   prizes: Set<Size>,
 }
 
+fn Trace.at_takeoff(ledge: Area, style: Style) -> Trace {
+  Trace {
+    first: ledge.left,
+    last: ledge.right,
+    y: ledge.top,
+    frames: 0,
+    body: Body { x: ledge.left, y: ledge.top, rise: style.strength },
+    has_merged: false,
+    prizes: Set(),
+  }
+}
+
 fn Trace.slack(self) -> Int { @last - @first }
 
 // The same trace, for just the takeoff at x and at most `slack` more.
@@ -106,16 +129,21 @@ fn Trace.part_from(self, x: Int, slack: Int) -> Trace {
 }
 
 // Traces the first flight to its end, with those that stay copies of it.
-fn trace_bundle(world: World, style: Style, take start: Trace, edit forks: List<Trace>) -> Bundle {
+fn trace_bundle(
+  world: World,
+  style: Style,
+  take start: Trace,
+  edit checkpoints: List<Trace>,
+) -> Bundle {
   proved require start.is_true(world, style)
   claim result.first == (old start).first and result.first <= result.last <= (old start).last
   claim every takeoff in result.first..=result.last {
     result.describes(world, style, takeoff, (old start).y)
   }
 
-  claim every fork in forks {
-    (old forks).has(fork)
-      or fork.is_fork(world, style, result.first, (old start).last, (old start).y)
+  claim every checkpoint in checkpoints {
+    (old checkpoints).has(checkpoint)
+      or checkpoint.can_resume(world, style, result.first, (old start).last, (old start).y)
   }
 
   var trace = start
@@ -123,7 +151,7 @@ fn trace_bundle(world: World, style: Style, take start: Trace, edit forks: List<
     invariant trace.first == (old start).first and trace.last <= (old start).last
     invariant trace.y == (old start).y and trace.is_true(world, style)
 
-    trace.narrow(world, style, edit forks)
+    trace.narrow(world, style, edit checkpoints)
     is_stopped = trace.play_frame(world, style)
     if physics.fate_of(world, trace.body) is some(fate) { return trace.into_bundle(fate) }
     if is_stopped and trace.body.rise < 0 { trace.fall_down_lane(world, style) }
@@ -131,13 +159,13 @@ fn trace_bundle(world: World, style: Style, take start: Trace, edit forks: List<
 }
 
 // Keeps just the flights that are still copies of the first after the next frame. If that leaves
-// some out, the trace is first added to `forks`, for those to go on from.
-inline fn Trace.narrow(edit self, world: World, style: Style, edit forks: List<Trace>) {
+// some out, it saves a checkpoint for them.
+inline fn Trace.narrow(edit self, world: World, style: Style, edit checkpoints: List<Trace>) {
   proved require @is_true(world, style)
   claim identical(self, Trace { ..old self, last: @last }) and @first <= @last <= old @last
   claim @is_narrow_enough(world, style)
-  claim every fork in forks {
-    (old forks).has(fork) or fork.is_fork(world, style, @first, old @last, @y)
+  claim every checkpoint in checkpoints {
+    (old checkpoints).has(checkpoint) or checkpoint.can_resume(world, style, @first, old @last, @y)
   }
 
   if @has_merged or @slack() == 0 { return }
@@ -145,7 +173,7 @@ inline fn Trace.narrow(edit self, world: World, style: Style, edit forks: List<T
   slack = slack_among(world.one_way_tops, @body, style.run, slack)
   slack = slack_among(world.prizes, @body, style.run, slack)
   slack = slack_among(world.hazards, @body, style.run, slack)
-  if slack < @slack() { forks.push(self) }
+  if slack < @slack() { checkpoints.push(self) }
   @last = @first + slack
   prove every takeoff in @first..=@last {
     moves_alike(world, style.run, @body.state(), takeoff - @first)

@@ -53,7 +53,7 @@ spec fn Trace.is_narrow_enough(self, world: World, style: Style) -> Bool {
 }
 
 // Whether the takeoffs from x on, at height y, may go on from a trace, as far as it has them.
-spec fn Trace.is_fork(self, world: World, style: Style, x: Int, last: Int, y: Int) -> Bool {
+spec fn Trace.can_resume(self, world: World, style: Style, x: Int, last: Int, y: Int) -> Bool {
   @is_true(world, style) and not @has_merged and @first <= x and @last <= last and @y == y
 }
 
