@@ -5,18 +5,21 @@ import ./routes { no_risk }
 import ./survey { Survey, is_best }
 import ./takeoffs { Goal }
 import ./traps
+import ./verdict { Verdict }
 import ./wording
 
 // Passes the report to `print` a section at a time, since a long level's routes add up.
 pub fn whole<E>(survey: Survey, print: fn(Str) fails E) {
-  print(summary(survey))
-  for section in [unreachable_prizes(survey), unreachable_ledges(survey), no_way_back(survey)] {
+  verdicts = verdict.of_prizes(survey)
+  print(summary(survey, verdicts))
+  denials = [unreachable_prizes(survey, verdicts), unreachable_ledges(survey), no_way_back(survey)]
+  for section in denials {
     if section is some(text) { print("\n{text}") }
   }
 
   print("\n{reachable_ledges(survey)}")
-  for id in survey.reached_prizes() {
-    print("\n{route(survey, :prize(id), wording.prize(survey.course, id))}")
+  for id, prize in survey.course.level.prizes {
+    if verdicts[id].is_reached() { print("\n{route(survey, :prize(id), prize.name)}") }
   }
 }
 
@@ -25,18 +28,11 @@ pub fn brief(survey: Survey) -> Text {
   claim Survey.route_to never called
 
   course = survey.course
-  heading = "The hero can reach {prize_count(survey)}."
-  rows: List<List<Text>> = worst_first(survey).map(id => {
-    verdict = if survey.reaches(:prize(id)) {
-      wording.margin(survey.margin_to(:prize(id)))
-    } else {
-      why_unreachable(survey, id)
-    }
-
-    [wording.prize(course, id), verdict]
-  })
-
-  if survey.reaches_every_prize() {
+  verdicts = verdict.of_prizes(survey)
+  heading = "The hero can reach {prize_count(verdicts)}."
+  rows: List<List<Text>> =
+    worst_first(course, verdicts).map(id => [wording.prize(course, id), verdicts[id].words()])
+  if verdicts.all(prize => prize.is_reached()) {
     "{heading}\n{wording.indented(rows)}"
   } else {
     denial(course, heading, rows)
@@ -44,17 +40,19 @@ pub fn brief(survey: Survey) -> Text {
 }
 
 // The prizes that can't be reached, and then the rest by their hardest jumps. The sort is stable.
-fn worst_first(survey: Survey) -> List<Size> {
+fn worst_first(course: Course, verdicts: [Verdict]) -> List<Size> {
+  proved require verdict.are_true(course, verdicts)
+
   // No prize is left out or listed twice.
-  claim result.size == survey.course.level.prizes.size
-  claim every id in 0..survey.course.level.prizes.size { result.has(id) }
+  claim result.size == course.level.prizes.size
+  claim every id in 0..course.level.prizes.size { result.has(id) }
 
   claim every later in 0..result.size {
-    every earlier in 0..later { goes_above(survey.course, result[earlier], result[later]) }
+    every earlier in 0..later { goes_above(course, result[earlier], result[later]) }
   }
 
-  survey.course.prize_ids().sorted_by(id => {
-    if survey.reaches(:prize(id)) { (true, survey.margin_to(:prize(id))) } else { (false, 0) }
+  course.prize_ids().sorted_by(id => {
+    if verdicts[id] is :reached(margin) { (true, margin) } else { (false, 0) }
   })
 }
 
@@ -82,36 +80,24 @@ fn denial(course: Course, heading: Str, rows: [List<Text>]) -> Text {
   "{heading}\n{wording.indented(rows)}  {wording.styles_considered(course)}\n"
 }
 
-fn summary(survey: Survey) -> Text {
+fn summary(survey: Survey, verdicts: [Verdict]) -> Text {
   course = survey.course
   ledges = "{survey.reached_ledges().size.with_commas()} of {course.ledges.areas.size.with_noun("ledge", "ledges")}"
   start = wording.ledge(course, course.start)
-  denial(course, "From {start}, the hero can reach {ledges} and {prize_count(survey)}.", [])
+  denial(course, "From {start}, the hero can reach {ledges} and {prize_count(verdicts)}.", [])
 }
 
-fn prize_count(survey: Survey) -> Text {
-  all = survey.course.level.prizes.size
-  "{survey.reached_prizes().size.with_commas()} of {all.with_noun("prize", "prizes")}"
+fn prize_count(verdicts: [Verdict]) -> Text {
+  reached = verdicts.count(prize => prize.is_reached())
+  "{reached.with_commas()} of {verdicts.size.with_noun("prize", "prizes")}"
 }
 
-fn why_unreachable(survey: Survey, id: Size) -> Text {
-  require id < survey.course.level.prizes.size and not survey.reaches(:prize(id))
-  claim result
-    == if can_reach(survey.course, survey.course.start, :fatal_prize(id)) {
-      "only by dying"
-    } else {
-      "never touched"
-    }
-
-  if survey.reaches(:fatal_prize(id)) { "only by dying" } else { "never touched" }
-}
-
-fn unreachable_prizes(survey: Survey) -> Text? {
+fn unreachable_prizes(survey: Survey, verdicts: [Verdict]) -> Text? {
   var rows = List<List<Text>>()
   for id, prize in survey.course.level.prizes {
-    if survey.reaches(:prize(id)) { continue }
-    var why = why_unreachable(survey, id)
-    if survey.reaches(:fatal_prize(id))
+    if verdicts[id].is_reached() { continue }
+    var why = verdicts[id].words()
+    if verdicts[id] is :only_by_dying
         and survey.route_to(:fatal_prize(id)).last() is some(:jump(jump)) {
       why.add(", as with {jump.style} {wording.takeoff_range(survey.course, jump)}")
     }
