@@ -13,8 +13,8 @@ pub fn whole<E>(survey: Survey, print: fn(Str) fails E) {
   verdicts = verdict.of_prizes(survey)
   print(summary(survey, verdicts))
   denials = [unreachable_prizes(survey, verdicts), unreachable_ledges(survey), no_way_back(survey)]
-  for section in denials {
-    if section is some(text) { print("\n{text}") }
+  for found in denials {
+    if found is some(text) { print("\n{text}") }
   }
 
   print("\n{reachable_ledges(survey)}")
@@ -32,11 +32,8 @@ pub fn brief(survey: Survey) -> Text {
   heading = "The hero can reach {prize_count(verdicts)}."
   rows: List<List<Text>> =
     worst_first(course, verdicts).map(id => [wording.prize(course, id), verdicts[id].words()])
-  if verdicts.all(prize => prize.is_reached()) {
-    "{heading}\n{wording.indented(rows)}"
-  } else {
-    denial(course, heading, rows)
-  }
+  text = section(heading, rows)
+  if verdicts.all(prize => prize.is_reached()) { text } else { with_styles(course, text) }
 }
 
 // The prizes that can't be reached, and then the rest by their hardest jumps. The sort is stable.
@@ -72,19 +69,27 @@ spec fn goes_above(course: Course, id: Size, other: Size) -> Bool {
 pub fn route_to_ledge(survey: Survey, id: Size) -> Text {
   name = wording.ledge(survey.course, id)
   if survey.reaches(:ledge(id)) { return route(survey, :ledge(id), name) }
-  denial(survey.course, "There's no route to {name}.", [])
+  with_styles(survey.course, "There's no route to {name}.\n")
 }
 
-// Whatever says that something can't be reached goes through here, so that it names the styles.
-fn denial(course: Course, heading: Str, rows: [List<Text>]) -> Text {
-  "{heading}\n{wording.indented(rows)}  {wording.styles_considered(course)}\n"
+fn section(heading: Str, rows: [List<Text>]) -> Text { "{heading}\n{wording.indented(rows)}" }
+
+// Whatever says that something can't be reached has to end with the styles that were considered.
+fn with_styles(course: Course, text: Str) -> Text {
+  "{text}  {wording.styles_considered(course)}\n"
 }
 
+// A section on what can't be reached, or none if there's nothing to put in it.
+fn denial(course: Course, heading: Str, rows: [List<Text>]) -> Text? {
+  if rows.is_empty() { none } else { with_styles(course, section(heading, rows)) }
+}
+
+// The full report names the styles at its top, even if everything can be reached.
 fn summary(survey: Survey, verdicts: [Verdict]) -> Text {
   course = survey.course
   ledges = "{survey.reached_ledges().size.with_commas()} of {course.ledges.areas.size.with_noun("ledge", "ledges")}"
   start = wording.ledge(course, course.start)
-  denial(course, "From {start}, the hero can reach {ledges} and {prize_count(verdicts)}.", [])
+  with_styles(course, "From {start}, the hero can reach {ledges} and {prize_count(verdicts)}.\n")
 }
 
 fn prize_count(verdicts: [Verdict]) -> Text {
@@ -105,14 +110,14 @@ fn unreachable_prizes(survey: Survey, verdicts: [Verdict]) -> Text? {
     rows.push([prize.name, why])
   }
 
-  if rows.is_empty() { none } else { denial(survey.course, "Unreachable prizes:", rows) }
+  denial(survey.course, "Unreachable prizes:", rows)
 }
 
 fn unreachable_ledges(survey: Survey) -> Text? {
   course = survey.course
   rows =
     course.ledge_ids().filter(id => not survey.reaches(:ledge(id))).map(id => ledge_row(course, id))
-  if rows.is_empty() { none } else { denial(course, "Unreachable ledges:", rows) }
+  denial(course, "Unreachable ledges:", rows)
 }
 
 fn no_way_back(survey: Survey) -> Text? {
@@ -130,11 +135,7 @@ fn no_way_back(survey: Survey) -> Text? {
     ])
   }
 
-  if rows.is_empty() {
-    none
-  } else {
-    denial(course, "Places with no way back to the start:", rows)
-  }
+  denial(course, "Places with no way back to the start:", rows)
 }
 
 fn reachable_ledges(survey: Survey) -> Text {
@@ -149,7 +150,7 @@ fn reachable_ledges(survey: Survey) -> Text {
     ledge_row(course, id) + [hardest]
   })
 
-  "Reachable ledges, with the hardest jump on the best route to each:\n{wording.indented(rows)}"
+  section("Reachable ledges, with the hardest jump on the best route to each:", rows)
 }
 
 fn ledge_row(course: Course, id: Size) -> List<Text> {
@@ -166,13 +167,13 @@ fn route(survey: Survey, goal: Goal, name: Str) -> Text {
     if move.margin() == hardest and hardest != no_risk { row + ["<- hardest"] } else { row }
   })
 
-  verdict = if hardest == no_risk {
+  difficulty = if hardest == no_risk {
     "which needs no timing"
   } else {
     "whose hardest jump works from {wording.margin(hardest)}"
   }
 
-  "Route to {name}, {verdict}:\n{wording.indented(rows)}"
+  section("Route to {name}, {difficulty}:", rows)
 }
 
 fn move_row(course: Course, move: Move) -> List<Text> {
