@@ -3,7 +3,7 @@
 part chain_proof
 
 import ./course { Course, Jump, cannot_miss }
-import ./routes { no_risk }
+import ./routes { no_timing }
 import ./rules
 import ./style { Style, is_allowed }
 import ./takeoffs { Goal }
@@ -16,7 +16,7 @@ pub fn Move.margin(self) -> Int {
 
   match self {
     :jump(jump) => jump.margin()
-    :walk(_, _) => no_risk
+    :walk(_, _) => no_timing
   }
 }
 
@@ -36,7 +36,7 @@ pub fn Move.goal(self) -> Goal {
 
 // The margin, for claims.
 pub spec fn Move.rating(self) -> Int {
-  if self is :jump(jump) { jump.rating() } else { no_risk }
+  if self is :jump(jump) { jump.rating() } else { no_timing }
 }
 
 pub spec fn is_playable(course: Course, move: Move) -> Bool {
@@ -56,9 +56,9 @@ pub spec fn leads(course: Course, moves: [Move], from: Size, to: Goal) -> Bool {
 
 // The margin of the least forgiving of these moves.
 pub spec fn hardest(moves: [Move]) -> Int {
-  claim result <= no_risk
+  claim result <= no_timing
 
-  last = moves.last() else return no_risk
+  last = moves.last() else return no_timing
   min(hardest(moves[..moves.size - 1]), last.rating())
 }
 

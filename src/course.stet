@@ -5,7 +5,7 @@ import ./index { Index }
 import ./ledges
 import ./level { Level }
 import ./physics
-import ./routes { no_risk }
+import ./routes { no_timing }
 import ./rules
 import ./style { Style }
 import ./takeoffs { Goal }
@@ -27,18 +27,22 @@ pub type Course {
   claim @start < @ledges.areas.size and @ledges.areas[@start].has(@level.start.x, @level.start.y)
 
 // Taking off in this style from any x in first..=last achieves the goal.
+//
+// A jump needs timing unless it can't miss. `cannot_miss` states that rule for the claims, and the
+// function `needs_timing` is proved to follow it. A jump that needs none has the margin `no_timing`
+// in place of a count, and that's printed as "no timing".
 pub data Jump { from: Size, style: Style, first: Int, last: Int, goal: Goal, needs_timing: Bool }
 
 // How forgiving the jump is: the number of positions that it works from.
 pub fn Jump.margin(self) -> Int {
   claim result == @rating()
 
-  if @needs_timing { @last - @first + 1 } else { no_risk }
+  if @needs_timing { @last - @first + 1 } else { no_timing }
 }
 
 // The margin, for claims.
 pub spec fn Jump.rating(self) -> Int {
-  if @needs_timing { @last - @first + 1 } else { no_risk }
+  if @needs_timing { @last - @first + 1 } else { no_timing }
 }
 
 // Whether taking off from this x of a ledge achieves a goal, by the rules of motion.
@@ -214,7 +218,7 @@ fn Course.jumps_in(self, style: Style, from: Size) -> List<Jump> {
   ledge = @ledges.areas[from]
   jumps = takeoffs.find_all(@world, @ledges, ledge, style).map(interval => {
     takeoffs.Takeoffs { first, last, goal } = interval
-    Jump { from, style, first, last, goal, needs_timing: not is_sure(ledge, style, first, last) }
+    Jump { from, style, first, last, goal, needs_timing: needs_timing(ledge, style, first, last) }
   })
 
   prove every jump in jumps {
@@ -236,17 +240,17 @@ fn Course.jumps_in(self, style: Style, from: Size) -> List<Jump> {
 // A hero who jumps straight up may be anywhere on the ledge, and one who just keeps running leaves
 // it from somewhere in its last stride. If all of those positions work, there's nothing for the
 // player to get wrong.
-fn is_sure(ledge: Area, style: Style, first: Int, last: Int) -> Bool {
+fn needs_timing(ledge: Area, style: Style, first: Int, last: Int) -> Bool {
   proved require ledge.left <= first <= last <= ledge.right
     and (style.run != 0 or style.strength != 0)
-  claim result == cannot_miss(ledge, style, first, last)
+  claim result != cannot_miss(ledge, style, first, last)
 
-  if style.run == 0 { return first == ledge.left and last == ledge.right }
-  if style.strength != 0 { return false }
+  if style.run == 0 { return first != ledge.left or last != ledge.right }
+  if style.strength != 0 { return true }
   if style.run > 0 {
-    last == ledge.right and first <= max(ledge.left, ledge.right - style.run + 1)
+    last != ledge.right or first > max(ledge.left, ledge.right - style.run + 1)
   } else {
-    first == ledge.left and last >= min(ledge.right, ledge.left - style.run - 1)
+    first != ledge.left or last < min(ledge.right, ledge.left - style.run - 1)
   }
 }
 

@@ -1,7 +1,7 @@
 // What the check and route commands print.
 import ./chain { Move, can_reach }
 import ./course { Course }
-import ./routes { no_risk }
+import ./routes { no_timing }
 import ./survey { Survey, is_best }
 import ./takeoffs { Goal }
 import ./traps
@@ -164,10 +164,10 @@ fn route(survey: Survey, goal: Goal, name: Str) -> Text {
   hardest = survey.margin_to(goal)
   rows = moves.map(move => {
     row = move_row(survey.course, move)
-    if move.margin() == hardest and hardest != no_risk { row + ["<- hardest"] } else { row }
+    if move.margin() == hardest and hardest != no_timing { row + ["<- hardest"] } else { row }
   })
 
-  difficulty = if hardest == no_risk {
+  difficulty = if hardest == no_timing {
     "which needs no timing"
   } else {
     "whose hardest jump works from {wording.margin(hardest)}"

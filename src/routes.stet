@@ -5,8 +5,8 @@ part routes_proof
 // The larger a link's margin, the more forgiving it is.
 pub data Link { from: Size, to: Size, margin: Int }
 
-// The margin of a link that can't go wrong, and of a route with no links.
-pub const no_risk = Int.max_value()
+// The margin of a link that can't go wrong, and of a route with no links. It beats any other.
+pub const no_timing = Int.max_value()
 
 pub type Routes {
   pub readonly links: List<Link>,
@@ -27,8 +27,8 @@ pub spec fn is_route(links: [Link], ids: [Size], from: Int, to: Int) -> Bool {
 }
 
 pub spec fn smallest_margin(links: [Link], ids: [Size]) -> Int {
-  id = ids.last() else return no_risk
-  min(smallest_margin(links, ids[..ids.size - 1]), links.get(id)?.margin else no_risk)
+  id = ids.last() else return no_timing
+  min(smallest_margin(links, ids[..ids.size - 1]), links.get(id)?.margin else no_timing)
 }
 
 // The ids of any number of links, which a List couldn't hold.
@@ -100,7 +100,7 @@ fn Routes.last_link(self, node: Size) -> Size? { (try @arrivals[node]).link }
 // Whether each arrival is that of a real route, and no link would improve on one.
 fn is_settled(links: [Link], start: Size, arrivals: [Arrival?]) -> Bool {
   start < arrivals.size
-    and arrivals[start] == Arrival { margin: no_risk, length: 0, link: none }
+    and arrivals[start] == Arrival { margin: no_timing, length: 0, link: none }
     and links.all(link => is_no_better(link, arrivals))
     and every node in 0..arrivals.size { node == start or is_earned(links, arrivals, node) }
 }
@@ -126,8 +126,8 @@ fn search(node_count: Size, links: [Link], start: Size) -> List<Arrival?> {
   for id, link in links { exits[link.from].push(id) }
 
   var arrivals = List<Arrival?>.filled(node_count, none), offers = Heap<Offer>()
-  first = Arrival { margin: no_risk, length: 0, link: none }
-  offers.push(Offer { node: start, arrival: first, last_margin: no_risk }, is_better)
+  first = Arrival { margin: no_timing, length: 0, link: none }
+  offers.push(Offer { node: start, arrival: first, last_margin: no_timing }, is_better)
   while offers.pop(is_better) is some(offer) {
     if arrivals[offer.node] is not none { continue }
     arrivals[offer.node] = offer.arrival

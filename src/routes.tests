@@ -20,7 +20,7 @@ test "a tie in margins and length goes to the last link that's listed first" {
 
 test "the check rejects a route that's missed, second best, overrated or circular" {
   links = [link(0, 1, 3), link(0, 1, 7), link(2, 2, 9)]
-  start = Arrival { margin: no_risk, length: 0, link: none }
+  start = Arrival { margin: no_timing, length: 0, link: none }
   best = Arrival { margin: 7, length: 1, link: 1 }
   expect is_settled(links, 0, [start, best, none])
   expect not is_settled(links, 0, [start, none, none])

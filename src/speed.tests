@@ -2,7 +2,7 @@
 import random
 import ./course { Course }
 import ./level { Level, Solid }
-import ./routes { no_risk }
+import ./routes { no_timing }
 import ./samples { hazard, level_of, one_way, prize, solid }
 import ./survey { Survey }
 
@@ -22,7 +22,7 @@ test "a flight may touch any number of prizes, however they lie and however it e
 
   survey = Survey(Course(level))
   for id in 0..count {
-    expect survey.margin_to(if ending == 0 { :prize(id) } else { :fatal_prize(id) }) == no_risk
+    expect survey.margin_to(if ending == 0 { :prize(id) } else { :fatal_prize(id) }) == no_timing
   }
 }
 
@@ -63,5 +63,5 @@ test "a miss may slide any way down a wall, whatever it's made of and however it
   }
 
   survey = Survey(Course(level))
-  expect survey.margin_to(if ending < 2 { :prize(0) } else { :fatal_prize(0) }) == no_risk
+  expect survey.margin_to(if ending < 2 { :prize(0) } else { :fatal_prize(0) }) == no_timing
 }

@@ -1,10 +1,10 @@
 // Where the hero can get to from the start, and by which jumps.
 part survey_proof
 
-import ./chain { Chain, Move, can_go_on, can_reach, hardest, is_a_witness, is_playable, leads }
-import ./course { Course, Jump, is_listed, is_part_of }
+import ./chain { Chain, Move, can_go_on, can_reach, hardest, is_playable, leads }
+import ./course { Course, Jump, is_listed }
 import ./reach { Reach }
-import ./routes { Link, Routes, Trail, is_joined, is_route, no_risk, smallest_margin }
+import ./routes { Link, Routes, Trail, is_joined, is_route, no_timing, smallest_margin }
 import ./rules
 import ./takeoffs { Goal }
 

@@ -32,7 +32,7 @@ test "a survey reaches what the model does, with the same hardest jump" (seed: u
     best = expected.get(spot_of(survey.course, goal))
     expect survey.reaches(goal) == (best is not none)
     if best is some(margin) {
-      hardest = survey.route_to(goal).map(move => move.margin()).min() else no_risk
+      hardest = survey.route_to(goal).map(move => move.margin()).min() else no_timing
       expect survey.margin_to(goal) == hardest
       expect min(hardest, model.no_timing) == margin
     }

@@ -175,13 +175,13 @@ proof fn has_a_stand_in(course: Course, jumps: [Jump], moves: [Move], move: Move
   claim any kept in moves { stands_in_for(kept, move) }
 
   if move is :jump(jump) {
-    prove jump.rating() <= no_risk by { fits_its_ledge(course, jump) }
+    prove jump.rating() <= no_timing by { fits_its_ledge(course, jump) }
   }
 }
 
 proof fn fits_its_ledge(course: Course, jump: Jump) {
   require course.allows(jump)
-  claim jump.rating() <= no_risk
+  claim jump.rating() <= no_timing
 
   prove course.works(jump.from, jump.style, jump.last, jump.goal)
 

@@ -4,7 +4,7 @@
 import unicode
 import ./course { Course, Jump }
 import ./index { Index }
-import ./routes { no_risk }
+import ./routes { no_timing }
 import ./style
 import ./takeoffs { Goal }
 
@@ -28,7 +28,7 @@ pub fn prize(course: Course, id: Size) -> Text { course.level.prizes[id].name }
 pub fn hazard(course: Course, id: Size) -> Text { course.level.hazards[id].name }
 
 pub fn margin(positions: Int) -> Text {
-  if positions == no_risk { "no timing" } else { positions.with_noun("position", "positions") }
+  if positions == no_timing { "no timing" } else { positions.with_noun("position", "positions") }
 }
 
 pub fn takeoff_range(course: Course, jump: Jump) -> Text {
