@@ -11,11 +11,9 @@
 8. The short report and the full one never disagree on a prize, on its hardest jump, or on the exit code.
 
 ## Other rules that a user would notice
-- A jump style is one running speed, one direction and one strength, held until the landing. No speed needs a run-up.
 - A jump is as forgiving as the number of takeoff positions in one unbroken interval, so two intervals with a miss between them are two jumps. A walk and every jump with `no timing` tie, and rank above any jump that has a count.
 - Intervals are split by whether the hero survives, and not by how it dies. So a hazard and a fall share an interval. A standing jump that touches a prize from all of its ledge, but only survives from some of it, is split into parts that each have a count.
 - A route leads from the start to one prize or one ledge, and each part of it that begins at the start is the best route to where that part ends. So it may be long, if that eases an earlier jump. Ties go to fewer moves, then to the more forgiving last move, then to the slower one, and then to the weaker one, whichever ledge it leaves from and whichever way it runs. A walk is the slowest of all.
-- A prize in the air counts if the jump lands anywhere, even in a place with no way back.
 - A fall or a report may be of any length.
 - Ledges are numbered from 1, by their left ends and then upward. A ledge takes the name of the first named solid whose top is under it and at its height, in the level's order.
 - Solids with a gap too narrow to fall through make one ledge, whether they're ordinary or one-way. A low ceiling cuts a ledge in two, as a wall does. The top of a boundary wall is a ledge too, so it's usually listed as unreachable.
