@@ -92,6 +92,7 @@ fn flood(
       if is_found[other] { is_open[other] and goes(links, direction, start, other) }
     }
 
+    // A node that's been found is waiting, or has had its neighbors looked at.
     invariant every other in 0..is_found.size {
       if is_found[other] {
         waiting.has(other) or is_done(neighbors[other], is_open, is_found)

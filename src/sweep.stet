@@ -148,6 +148,7 @@ fn trace_bundle(
 
   var trace = start
   loop {
+    // The trace only loses takeoffs on its right, and stays true of the rest.
     invariant trace.first == (old start).first and trace.last <= (old start).last
     invariant trace.y == (old start).y and trace.is_true(world, style)
 
@@ -219,7 +220,6 @@ fn Trace.fall_down_lane(edit self, world: World, style: Style) {
   lanes = if style.run < 0 { world.left_lanes } else { world.right_lanes }
   lane = lanes.areas[lanes.overlapping(Area.at(start.x, start.y)).first() else return]
   while @body.y + @body.rise > lane.bottom {
-    invariant identical(@prizes, old @prizes) and @frames >= 0
     invariant @body.x == start.x and lane.bottom <= @body.y <= start.y and @body.rise < 0
     invariant every takeoff in @first..=@last {
       rules.is_airborne(world, style, takeoff, @y, @frames)

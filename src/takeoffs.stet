@@ -84,6 +84,7 @@ pub fn find_all(world: World, ledges: Index, from: Area, style: Style) -> List<T
       works(stretches, x, goal) == achieves(world, ledges.areas, style, x, from.top, goal)
     }
   } by {
+    // The stretches leave no takeoff out.
     is_in_a_stretch(stretches, x)
   }
 

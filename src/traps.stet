@@ -81,16 +81,12 @@ proof fn holds_for_its_place(course: Course, trap: Trap, ledge: Size) {
     prove every goal: Goal {
       can_reach(course, ledge, goal) == can_reach(course, other, goal)
     } by {
-      chain.joins_up(course, ledge, other, goal)
       chain.joins_up(course, other, ledge, goal)
     }
 
     // For the same reason, the same ledges lead to both.
     prove every from: Size {
       can_reach(course, from, :ledge(ledge)) == can_reach(course, from, :ledge(other))
-    } by {
-      chain.joins_up(course, from, ledge, :ledge(other))
-      chain.joins_up(course, from, other, :ledge(ledge))
     }
   }
 }
