@@ -55,7 +55,9 @@ pub fn find_all(
     obstacles = walls.areas_overlapping(column)
       + one_way_tops.areas_overlapping(column)
       + hazards.areas_overlapping(column)
-    lanes.append(cut_column(column, obstacles).filter(part => part.height() >= min_height))
+    for part in cut_column(column, obstacles) {
+      if part.height() >= min_height { lanes.push(part) }
+    }
   }
 
   Index(lanes)
